@@ -1,0 +1,19 @@
+# Notes
+
+## Open questions
+- **Do ranks change the order of releases?** We assume not. The proper order is always that of
+  Semantic Versioning 2.0.0, which sorts stages by their spelling. So `dev=0 alpha=1` is allowed,
+  but 1.0.0-alpha.1 and 1.0.0-dev.1 are then a reversed pair.
+- **Is a rebuild a new release?** We assume not. 1.0.0+a and 1.0.0+b are one release, so they don't
+  collide in a history. Once either has shipped to a target, neither is approved for it again.
+- **What if an old release has no stamp that can be worked out?** We approve nothing for that
+  target until the history says which stamp it had, or that it never shipped there.
+
+## Rules that must always hold
+1. A prerelease sorts before its final release, both as a version and as a stamp.
+2. Build metadata never affects order, and never changes a stamp.
+3. A value that's too large for its field is refused. It's never cut short or carried into the next.
+4. A new stamp is approved only if it keeps its proper order against every release in the history.
+5. An audit reports every collision and every reversed pair, and none that isn't one.
+6. Decoding a stamp gives back the version that it was made from, and none with another stamp.
+7. A bump always gives a later version.
