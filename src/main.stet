@@ -2,17 +2,25 @@
 import cli
 import io
 import system
+import ./bumps
 import ./reports
-import ./versions
+import ./versions { StageName }
 
 // Translates release versions into the stamps that installers and stores accept.
 type Command =
-  | explain(version: Text)  // show a version's parts
+  | explain(version: Text)                              // show a version's parts
+  | bump(step: bumps.Step, version: Text, BumpOptions)  // print the next version
+
+data BumpOptions {
+  stage: StageName?,  // make it a prerelease in this stage
+}
 
 Command is cli.Cli
+BumpOptions is cli.Cli { stage as "--stage NAME" }
 
 table Outcome | exit_code: u8 {
   done        | 0
+  refused     | 1
   unusable    | 2
 }
 
@@ -21,9 +29,21 @@ fn explain(text: Str) -> Outcome {
   :done
 }
 
+fn bump(step: bumps.Step, text: Str, options: BumpOptions) -> Outcome {
+  version = versions.parse(text)
+  next = bumps.bump(version, step, options.stage) catch refusal {
+    complain("can't bump {version}: {refusal.message}")
+    return :refused
+  }
+
+  Console.print("{next}")
+  :done
+}
+
 fn run(command: Command) -> Outcome {
   match command {
     :explain(version) => explain(version)
+    :bump(step, version, options) => bump(step, version, options)
   }
 }
 

@@ -16,6 +16,10 @@ pub Identifier is Shown {
   }
 }
 
+// The word that a prerelease starts with, such as rc.
+pub type StageName = Text
+  where is_identifier(it) and not is_digits(it), "has to be one word, such as rc"
+
 pub data Version {
   major: Natural,
   minor: Natural,

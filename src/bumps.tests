@@ -1,0 +1,29 @@
+fn bumped(version: Str, step: Step, stage: StageName? = none) -> Text {
+  "{bump(versions.parse(version), step, stage)}"
+}
+
+test "a bump resets the numbers below it, and drops build metadata" {
+  version = each("4.2.7", "4.2.7+b1", "4.2.7-rc.3")
+  expect bumped(version, :major) == "5.0.0"
+  expect bumped(version, :minor) == "4.3.0"
+  expect bumped(version, :patch) == "4.2.8"
+  expect bumped(version, :minor, "alpha") == "4.3.0-alpha.1"
+}
+
+test "a prerelease moves to its next number, a later stage or its final release" {
+  expect bumped("4.2.0-rc.9", :pre) == "4.2.0-rc.10"
+  expect bumped("4.2.0-rc.9", :pre, "rc") == "4.2.0-rc.10"
+  expect bumped("4.2.0-rc", :pre) == "4.2.0-rc.1"
+  expect bumped("4.2.0-7", :pre) == "4.2.0-8"
+  expect bumped("4.2.0-rc.1.fix", :pre) == "4.2.0-rc.1.fix.1"
+  expect bumped("4.2.0-beta.5", :pre, "rc") == "4.2.0-rc.1"
+  expect bumped("4.2.0-rc.3+b1", :final) == "4.2.0"
+}
+
+test "a bump that can't go forward is refused" {
+  expect bumped("4.2.0", each(Step.pre, Step.final)) fails Refusal.already_final
+  expect bumped("4.2.0", :pre, "rc") fails Refusal.already_final
+  expect bumped("4.2.0-rc.1", :pre, "beta") fails Refusal.earlier_stage
+  expect bumped("4.2.0-rc.1", :final, "rc") fails Refusal.final_with_stage
+  expect bumped("4.2.9223372036854775807", :patch) fails Refusal.huge_number
+}
