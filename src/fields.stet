@@ -1,0 +1,23 @@
+// The fields that a stamp's numbers are made of.
+import ./versions { Natural }
+
+// Where a field gets its value. For 4.2.0-rc.3, stage is the rank of rc, and number is 3.
+pub type Source = major | minor | patch | stage | number | fixed(Natural)
+
+pub type Limit = Int where 0 <= it < Int.max_value()
+
+// Holds a value from 0 up to and including its limit.
+pub data Field { source: Source, limit: Limit }
+
+fn Field.radix(self) -> Int { @limit + 1 }
+
+// The largest number that these fields make side by side, or none if that doesn't fit in an Int.
+pub fn largest_number(fields: [Field]) -> Int? {
+  var largest = 0
+  for field in fields {
+    value = if field.source is :fixed(digits) { digits } else { field.limit }
+    largest = try Int.of(i128(largest) * field.radix() + value)
+  }
+
+  largest
+}

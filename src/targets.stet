@@ -1,0 +1,82 @@
+// A target is an installer or a store, with the form of stamp that it accepts.
+import ./fields { Field, Source }
+import ./versions { Natural }
+
+pub data Ranks { stages: Map<Text, Natural> = Map(), final: Natural? = none }
+
+pub type Target {
+  pub readonly name: Text,
+  // The fields of each of the stamp's dotted numbers, most significant first.
+  pub readonly layout: List<List<Field>>,
+  // With no stage field, there are no stage ranks, and the final rank is unused.
+  pub readonly stage_ranks: Map<Text, Natural> = Map(),
+  pub readonly final_rank: Natural = 0,
+}
+  claim every _, rank in @stage_ranks { rank < @final_rank }
+
+pub type Flaw =
+  | repeated_field(Source)
+  | number_without_stage
+  | too_wide
+  | above_max(largest: Int, max: Int)
+  | ranks_without_stage
+  | no_final_rank
+  | final_rank_too_large(limit: Int)
+  | not_below_final(stage: Text)
+
+pub Flaw is Shown {
+  fn text(self) -> Text {
+    match self {
+      :repeated_field(source) => "the {source} field appears twice"
+      :number_without_stage => "a number field needs a stage field before it"
+      :too_wide => "the fields of one number can add up to more than {Int.max_value()}"
+      :above_max(largest, max) => "a number can reach {largest}, above max={max}, so narrow a field"
+      :ranks_without_stage => "ranks need a stage field"
+      :no_final_rank => "a stage field needs a rank for final, as in final=9"
+      :final_rank_too_large(limit) => "final's rank doesn't fit its field, which goes up to {limit}"
+      :not_below_final(stage) => "{stage} has to rank below final"
+    }
+  }
+}
+
+// `max` is the largest number that the platform accepts. It's checked against the whole template,
+// so that every value within a field's limit can be used.
+pub fn Target.new(
+  name: Str,
+  take layout: List<List<Field>>,
+  take ranks: Ranks,
+  max: Int?,
+) -> Target {
+  all_fields = layout.flat_map(group => group)
+  for source in [Source.major, :minor, :patch, :stage, :number] {
+    if all_fields.count(field => field.source == source) > 1 { fail Flaw.repeated_field(source) }
+  }
+
+  for group in layout {
+    largest = fields.largest_number(group) else fail Flaw.too_wide
+    if max is some(allowed) and largest > allowed { fail Flaw.above_max(largest, allowed) }
+  }
+
+  stage = first_prerelease_field(layout) else {
+    if ranks != Ranks {} { fail Flaw.ranks_without_stage }
+    return Target { name, layout }
+  }
+
+  // If the number came first, rc.1 would outweigh its final release, whose number is 0.
+  if stage.source != :stage { fail Flaw.number_without_stage }
+
+  final_rank = ranks.final else fail Flaw.no_final_rank
+  if final_rank > stage.limit { fail Flaw.final_rank_too_large(stage.limit) }
+  for stage_name, rank in ranks.stages {
+    if rank >= final_rank { fail Flaw.not_below_final(stage_name) }
+  }
+
+  Target { name, layout, stage_ranks: ranks.stages, final_rank }
+}
+
+fn first_prerelease_field(layout: [List<Field>]) -> Field? {
+  group = try layout.first_where(fields_of_number => fields_of_number.any(is_about_prerelease))
+  group.first_where(is_about_prerelease)
+}
+
+fn is_about_prerelease(field: Field) -> Bool { field.source is :stage | :number }
