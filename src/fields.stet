@@ -21,3 +21,28 @@ pub fn largest_number(fields: [Field]) -> Int? {
 
   largest
 }
+
+// What one version has to put in a target's fields.
+pub data Values { major: Natural, minor: Natural, patch: Natural, stage: Natural, number: Natural }
+
+pub fn Values.get(self, source: Source) -> Natural {
+  match source {
+    :major => @major
+    :minor => @minor
+    :patch => @patch
+    :stage => @stage
+    :number => @number
+    :fixed(digits) => digits
+  }
+}
+
+pub fn Field.fits(self, values: Values) -> Bool { values.get(@source) <= @limit }
+
+// Joins the fields' values into one number, as if each were a digit in a base of its own.
+pub fn pack(fields: [Field], values: Values) -> Int {
+  proved require every field in fields { field.fits(values) }
+
+  var packed = 0
+  for field in fields { packed = packed * field.radix() + values.get(field.source) }
+  packed
+}

@@ -3,19 +3,35 @@ import cli
 import io
 import system
 import ./bumps
+import ./lines { BadLine }
 import ./reports
+import ./stamps { Stamp }
+import ./targets { Target }
+import ./templates
 import ./versions { StageName }
 
 // Translates release versions into the stamps that installers and stores accept.
 type Command =
-  | explain(version: Text)                              // show a version's parts
+  | explain(version: Text, ExplainOptions)              // show a version's parts
   | bump(step: bumps.Step, version: Text, BumpOptions)  // print the next version
+  | translate(version: Text, TargetOptions)             // print a version's stamps
+
+data ExplainOptions {
+  targets: cli.File?,  // also show how each of these targets stamps it
+}
+
+data TargetOptions {
+  targets: cli.File,  // the file of templates
+  only: Text?,        // use just this target
+}
 
 data BumpOptions {
   stage: StageName?,  // make it a prerelease in this stage
 }
 
 Command is cli.Cli
+ExplainOptions is cli.Cli { targets as "-t --targets FILE" }
+TargetOptions is cli.Cli { targets as "-t --targets FILE", only as "--only NAME" }
 BumpOptions is cli.Cli { stage as "--stage NAME" }
 
 table Outcome | exit_code: u8 {
@@ -24,8 +40,62 @@ table Outcome | exit_code: u8 {
   unusable    | 2
 }
 
-fn explain(text: Str) -> Outcome {
-  io.write_stdout(reports.explain_version(versions.parse(text)))
+type BadInput { message: Text }
+
+BadInput is Shown {
+  fn text(self) -> Text { @message }
+}
+
+fn in_file(name: Str, problem: BadLine) -> BadInput {
+  BadInput { message: "{name}:{problem.line_number}: {problem.message}" }
+}
+
+fn read_targets(file: cli.File) -> List<Target> {
+  text = io.read_text(file.path())
+  known = templates.parse(text) catch e { fail in_file(file.text(), e) }
+  if known.is_empty() { fail BadInput { message: "{file.text()} has no targets" } }
+  known
+}
+
+fn choose(known: [Target], only: Text?) -> List<Target> {
+  name = only else return known
+  [find_target(known, name)]
+}
+
+fn find_target(known: [Target], name: Str) -> Target {
+  known.first_where(target => target.name == name)
+    else fail BadInput { message: "no target is named '{name}'" }
+}
+
+// Prints no stamp unless every target has one, so that a script can't ship half of a release.
+fn print_stamps<E: Shown>(
+  chosen: [Target],
+  is_bare: Bool,
+  stamp_for: fn(Target) -> Stamp fails E,
+) -> Outcome {
+  var output = "", outcome = Outcome.done
+  for target in chosen {
+    stamp = stamp_for(target) catch reason {
+      complain("{target.name}: {reason}")
+      outcome = :refused
+      continue
+    }
+
+    output += if is_bare { "{stamp}\n" } else { "{target.name}={stamp}\n" }
+  }
+
+  if outcome == :done { io.write_stdout(output) }
+  outcome
+}
+
+fn explain(text: Str, options: ExplainOptions) -> Outcome {
+  version = versions.parse(text)
+  var sections: List<Text> = [reports.explain_version(version)]
+  if options.targets is some(file) {
+    sections += read_targets(file).map(target => reports.explain_stamp(target, version))
+  }
+
+  io.write_stdout(sections.join("\n"))
   :done
 }
 
@@ -40,10 +110,17 @@ fn bump(step: bumps.Step, text: Str, options: BumpOptions) -> Outcome {
   :done
 }
 
+fn translate(text: Str, options: TargetOptions) -> Outcome {
+  version = versions.parse(text)
+  chosen = choose(read_targets(options.targets), options.only)
+  print_stamps(chosen, options.only is not none, target => stamps.translate(target, version))
+}
+
 fn run(command: Command) -> Outcome {
   match command {
-    :explain(version) => explain(version)
+    :explain(version, options) => explain(version, options)
     :bump(step, version, options) => bump(step, version, options)
+    :translate(version, options) => translate(version, options)
   }
 }
 

@@ -1,7 +1,14 @@
 // These tests run the real main on a simulated machine.
-import server/scenarios { CommandResult, run_command }
+import server/scenarios { CommandResult, run_command, write_file }
 
-fn with_tool(scene: fn()) { scenarios.run(main, autostart: false, scene) }
+const example_targets: [u8] = embed "../examples/targets.txt"
+
+fn with_tool(scene: fn()) {
+  scenarios.run(main, autostart: false, () => {
+    write_file("targets", example_targets)
+    scene()
+  })
+}
 
 fn printed(lines: Str) -> CommandResult { CommandResult { stdout: "{lines}\n" } }
 
@@ -38,5 +45,48 @@ test "bump prints the next version" with scenarios {
       == refused(["can't bump 4.2.0-rc.3: that stage sorts before the one that it's in"])
     expect run_command("bump minor 4.2.0 --stage 7").exit_code == 2
     expect run_command("bump minor 4.2.0 --stage rc.1").exit_code == 2
+  })
+}
+
+test "explain shows how each target stamps a version, or why it can't" with scenarios {
+  with_tool(() => {
+    expect run_command("explain 4.100.0 -t targets") == printed("""
+      4.100.0 is a final release
+        major  4
+        minor  100
+        patch  0
+
+      windows: 4.100.0.9000
+        field   value  limit  part of
+        major       4  65535        4
+        minor     100  65535      100
+        patch       0  65535        0
+        stage       9      9     9000
+        number      0    999     9000
+
+      android: refused, as minor 100 is above its field's limit of 99
+      """)
+  })
+}
+
+test "translate prints every target's stamp, or none" with scenarios {
+  with_tool(() => {
+    expect run_command("translate 4.2.0-rc.3 -t targets")
+      == printed("windows=4.2.0.3003\nandroid=40200303")
+    expect run_command("translate 4.100.0 -t targets --only windows") == printed("4.100.0.9000")
+    expect run_command("translate 4.100.0 -t targets")
+      == refused(["android: minor 100 is above its field's limit of 99"])
+  })
+}
+
+test "targets that can't be used are reported" with scenarios {
+  with_tool(() => {
+    write_file("empty", "# Nothing yet\n")
+    write_file("bad", "\nios\n")
+    expect run_command("translate 1.0.0 -t empty") == unusable("empty has no targets")
+    expect run_command("translate 1.0.0 -t bad") == unusable("bad:2: ios needs a template")
+    expect run_command("translate 1.0.0 -t gone") == unusable(`"gone": no such file or folder`)
+    expect run_command("translate 1.0.0 -t targets --only ios")
+      == unusable("no target is named 'ios'")
   })
 }

@@ -1,5 +1,7 @@
 // The text that the longer commands print.
 import unicode
+import ./stamps
+import ./targets { Target }
 import ./versions { Version }
 
 pub fn explain_version(version: Version) -> Text {
@@ -16,6 +18,24 @@ pub fn explain_version(version: Version) -> Text {
 
   kind = if version.is_final() { "a final release" } else { "a prerelease" }
   "{version} is {kind}\n" + indented_table(rows, [])
+}
+
+pub fn explain_stamp(target: Target, version: Version) -> Text {
+  stamp_with_fields(target, version) catch refusal { "{target.name}: refused, as {refusal}\n" }
+}
+
+fn stamp_with_fields(target: Target, version: Version) -> Text {
+  stamp = stamps.translate(target, version)
+  values = stamps.values_of(target, version)
+  var rows: List<List<Text>> = [["field", "value", "limit", "part of"]]
+  for at, group in target.layout {
+    for field in group {
+      value = values.get(field.source)
+      rows.push(["{field.source}", "{value}", "{field.limit}", "{stamp.numbers[at]}"])
+    }
+  }
+
+  "{target.name}: {stamp}\n" + indented_table(rows, [:left, :right, :right, :right])
 }
 
 fn indented_table(rows: [List<Text>], alignments: [unicode.Align]) -> Text {

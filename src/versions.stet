@@ -34,6 +34,15 @@ pub fn Version.final_release(self) -> Version {
   Version { major: @major, minor: @minor, patch: @patch }
 }
 
+// Splits a prerelease such as rc.3, or rc, whose number is 0. It's none for any other shape.
+pub fn Version.stage_and_number(self) -> (Str, Natural)? {
+  match @prerelease {
+    [stage] if not stage.is_number() => (stage.word[..], 0)
+    [stage, count] if not stage.is_number() and count.is_number() => (stage.word[..], count.number)
+    else => none
+  }
+}
+
 pub fn Version.is_before(self, other: Version) -> Bool {
   core = (@major, @minor, @patch, @is_final())
   other_core = (other.major, other.minor, other.patch, other.is_final())

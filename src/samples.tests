@@ -1,0 +1,39 @@
+// Targets and versions that several modules' tests share.
+import ./targets { Target }
+import ./templates
+import ./versions { Version }
+
+pub fn target(template: Str) -> Target { templates.parse("t {template}")[0] }
+
+// Stamps 4.2.0-rc.3 as 42033.
+pub const one_digit_each =
+  `{major:1d}{minor:1d}{patch:1d}{stage:1d}{number:1d} alpha=1 dev=2 rc=3 final=9`
+
+// All but the first two lose or reverse some of the order.
+pub table Template | text: Str {
+  packed           | one_digit_each
+  dotted           | `1{major:1b}.{minor:2b}{patch:0..2}.{stage:2b}.{number:2d} alpha=0 dev=1 rc=2 final=3`
+  dev_first        | `{major:1d}.{minor:1d}.{patch:1d}.{stage:1d}{number:1d} dev=0 alpha=1 rc=2 final=3`
+  shared_rank      | `{major:1d}{minor:1d}{patch:1d}{stage:1b}{number:1d} alpha=0 dev=0 rc=0 final=1`
+  lossy            | `{major:1d}.{minor:1d}{stage:1d}.0 alpha=1 dev=2 rc=3 final=9`
+  shuffled         | `{minor:1d}{stage:1d}.{major:1d}{number:1d}{patch:1d} alpha=1 dev=2 rc=3 final=9`
+}
+
+pub table Suffix | text: Str {
+  final          | ""
+  rebuilt        | "+b2"
+  alpha          | "-alpha.1"
+  dev            | "-dev.1"
+  bare           | "-rc"
+  zero           | "-rc.0"
+  rc             | "-rc.2"
+}
+
+pub type Bit = Int where 0 <= it <= 1
+
+// A version that fits every Template. There are few, so generated ones are often close or equal.
+pub data SmallVersion { major: Bit, minor: Bit, patch: Bit, suffix: Suffix }
+
+pub fn SmallVersion.version(self) -> Version {
+  versions.parse("{@major}.{@minor}.{@patch}{@suffix.text}")
+}

@@ -1,0 +1,55 @@
+// Translates versions into stamps.
+import ./fields { Field, Values }
+import ./targets { Target }
+import ./versions { Version }
+
+// Platforms compare stamps by their numbers, from left to right.
+pub data Stamp { numbers: List<Int> }
+
+Stamp is Ordered
+
+pub Stamp is Shown {
+  fn text(self) -> Text { @numbers.map(number => "{number}").join(".") }
+}
+
+pub type Refusal =
+  | too_large(field: Field, value: Int)
+  | no_prereleases
+  | odd_prerelease
+  | unranked(stage: Text)
+
+pub Refusal is Shown {
+  fn text(self) -> Text {
+    match self {
+      :too_large(field, value) =>
+        "{field.source} {value} is above its field's limit of {field.limit}"
+      :no_prereleases => "this target takes only final releases"
+      :odd_prerelease => "a prerelease has to be a stage with at most one number, as in rc.3"
+      :unranked(stage) => "the stage {stage} has no rank"
+    }
+  }
+}
+
+pub fn translate(target: Target, version: Version) -> Stamp {
+  values = values_of(target, version)
+  for group in target.layout {
+    for field in group {
+      if not field.fits(values) { fail Refusal.too_large(field, values.get(field.source)) }
+    }
+  }
+
+  Stamp { numbers: target.layout.map(group => fields.pack(group, values)) }
+}
+
+pub fn values_of(target: Target, version: Version) -> Values {
+  Version { major, minor, patch, .. } = version
+  if version.is_final() {
+    return Values { major, minor, patch, stage: target.final_rank, number: 0 }
+  }
+
+  if target.stage_ranks.is_empty() { fail Refusal.no_prereleases }
+
+  (stage, number) = version.stage_and_number() else fail Refusal.odd_prerelease
+  rank = target.stage_ranks.get(stage) else fail Refusal.unranked(stage)
+  Values { major, minor, patch, stage: rank, number }
+}
