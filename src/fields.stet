@@ -46,3 +46,14 @@ pub fn pack(fields: [Field], values: Values) -> Int {
   for field in fields { packed = packed * field.radix() + values.get(field.source) }
   packed
 }
+
+// Splits a number into its fields' values, or returns none if they can't make that number.
+pub fn unpack(fields: [Field], packed: Int) -> List<Int>? {
+  var values = List.filled(fields.size, 0), rest = packed
+  for at, field in reverse fields {
+    values[at] = rest.floor_mod(field.radix())
+    rest = rest.floor_div(field.radix())
+  }
+
+  if rest == 0 { values } else { none }
+}

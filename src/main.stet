@@ -3,6 +3,7 @@ import cli
 import io
 import system
 import ./bumps
+import ./decoding
 import ./lines { BadLine }
 import ./reports
 import ./stamps { Stamp }
@@ -15,6 +16,7 @@ type Command =
   | explain(version: Text, ExplainOptions)              // show a version's parts
   | bump(step: bumps.Step, version: Text, BumpOptions)  // print the next version
   | translate(version: Text, TargetOptions)             // print a version's stamps
+  | decode(target: Text, stamp: Text, DecodeOptions)    // print the versions that have a stamp
 
 data ExplainOptions {
   targets: cli.File?,  // also show how each of these targets stamps it
@@ -25,6 +27,10 @@ data TargetOptions {
   only: Text?,        // use just this target
 }
 
+data DecodeOptions {
+  targets: cli.File,  // the file of templates
+}
+
 data BumpOptions {
   stage: StageName?,  // make it a prerelease in this stage
 }
@@ -32,6 +38,7 @@ data BumpOptions {
 Command is cli.Cli
 ExplainOptions is cli.Cli { targets as "-t --targets FILE" }
 TargetOptions is cli.Cli { targets as "-t --targets FILE", only as "--only NAME" }
+DecodeOptions is cli.Cli { targets as "-t --targets FILE" }
 BumpOptions is cli.Cli { stage as "--stage NAME" }
 
 table Outcome | exit_code: u8 {
@@ -116,11 +123,24 @@ fn translate(text: Str, options: TargetOptions) -> Outcome {
   print_stamps(chosen, options.only is not none, target => stamps.translate(target, version))
 }
 
+fn decode(name: Str, text: Str, options: DecodeOptions) -> Outcome {
+  target = find_target(read_targets(options.targets), name)
+  found = decoding.decode(target, stamps.parse(target, text))
+  if found.is_empty() {
+    complain("{name}: no version has the stamp {text}")
+    return :refused
+  }
+
+  for version in found { Console.print(version) }
+  :done
+}
+
 fn run(command: Command) -> Outcome {
   match command {
     :explain(version, options) => explain(version, options)
     :bump(step, version, options) => bump(step, version, options)
     :translate(version, options) => translate(version, options)
+    :decode(target, stamp, options) => decode(target, stamp, options)
   }
 }
 

@@ -90,3 +90,15 @@ test "targets that can't be used are reported" with scenarios {
       == unusable("no target is named 'ios'")
   })
 }
+
+test "decode prints the versions that have a stamp" with scenarios {
+  with_tool(() => {
+    expect run_command("decode android 40200303 -t targets") == printed("4.2.0-rc.3")
+    expect run_command("decode windows 4.2.0.3000 -t targets") == printed("4.2.0-rc\n4.2.0-rc.0")
+    expect run_command("decode android 40200503 -t targets")
+      == refused(["android: no version has the stamp 40200503"])
+    expect run_command("decode windows 4.2.0 -t targets") == unusable(
+      "'4.2.0' isn't a stamp for windows, which takes 4 dotted whole numbers below 2^63"
+    )
+  })
+}

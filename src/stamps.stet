@@ -12,6 +12,23 @@ pub Stamp is Shown {
   fn text(self) -> Text { @numbers.map(number => "{number}").join(".") }
 }
 
+pub data InvalidStamp { given: Text, target: Text, number_count: Int }
+
+pub InvalidStamp is Shown {
+  fn text(self) -> Text {
+    count = @number_count.with_noun("whole number", "dotted whole numbers")
+    "'{@given}' isn't a stamp for {@target}, which takes {count} below 2^63"
+  }
+}
+
+// Checks only the stamp's shape, since one in a history may come from an earlier template.
+pub fn parse(target: Target, text: Str) -> Stamp {
+  invalid = InvalidStamp { given: text, target: target.name, number_count: target.layout.size }
+  numbers = text.split('.').map(digits => digits.parse_digits(10) else fail invalid)
+  if numbers.size != target.layout.size { fail invalid }
+  Stamp { numbers }
+}
+
 pub type Refusal =
   | too_large(field: Field, value: Int)
   | no_prereleases

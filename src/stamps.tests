@@ -37,3 +37,11 @@ test "a prerelease's stamp is below its final release's" (template: Template, sm
   is_below = translate(target, version) < translate(target, version.final_release())
   expect is_below == not version.is_final()
 }
+
+test "a stamp has to have its target's count of whole numbers" {
+  target = samples.target(`{major:1d}.{minor:1d}`)
+  expect parse(target, "04.200") == Stamp { numbers: [4, 200] }
+  for text in ["", "4", "4.", "4.2.0", "4.-2", "4.x", "4.9223372036854775808"] {
+    expect parse(target, text) fails InvalidStamp { .. }
+  }
+}
