@@ -2,8 +2,10 @@
 import cli
 import io
 import system
+import ./approval
 import ./bumps
 import ./decoding
+import ./history { Release }
 import ./lines { BadLine }
 import ./reports
 import ./stamps { Stamp }
@@ -17,6 +19,8 @@ type Command =
   | bump(step: bumps.Step, version: Text, BumpOptions)  // print the next version
   | translate(version: Text, TargetOptions)             // print a version's stamps
   | decode(target: Text, stamp: Text, DecodeOptions)    // print the versions that have a stamp
+  // print a new version's stamps, if they keep their order against a history
+  | approve(version: Text, history: cli.FileOrDash, TargetOptions)
 
 data ExplainOptions {
   targets: cli.File?,  // also show how each of these targets stamps it
@@ -62,6 +66,15 @@ fn read_targets(file: cli.File) -> List<Target> {
   known = templates.parse(text) catch e { fail in_file(file.text(), e) }
   if known.is_empty() { fail BadInput { message: "{file.text()} has no targets" } }
   known
+}
+
+fn read_history(file: cli.FileOrDash, known: [Target]) -> List<Release> {
+  bytes = io.reader_or_stdin(file.path()).read_all()
+  releases = history.parse(bytes.utf8_lossy(), known) catch e { fail in_file(file.text(), e) }
+
+  // That's right for a first release, but it's also what a failed command in a pipe leaves.
+  if releases.is_empty() { complain("warning: the history has no releases") }
+  releases
 }
 
 fn choose(known: [Target], only: Text?) -> List<Target> {
@@ -135,12 +148,22 @@ fn decode(name: Str, text: Str, options: DecodeOptions) -> Outcome {
   :done
 }
 
+fn approve(text: Str, file: cli.FileOrDash, options: TargetOptions) -> Outcome {
+  version = versions.parse(text)
+  known = read_targets(options.targets)
+  chosen = choose(known, options.only)
+  releases = read_history(file, known)
+  is_bare = options.only is not none
+  print_stamps(chosen, is_bare, target => approval.approve(target, version, releases))
+}
+
 fn run(command: Command) -> Outcome {
   match command {
     :explain(version, options) => explain(version, options)
     :bump(step, version, options) => bump(step, version, options)
     :translate(version, options) => translate(version, options)
     :decode(target, stamp, options) => decode(target, stamp, options)
+    :approve(version, file, options) => approve(version, file, options)
   }
 }
 

@@ -2,10 +2,12 @@
 import server/scenarios { CommandResult, run_command, write_file }
 
 const example_targets: [u8] = embed "../examples/targets.txt"
+const example_history: [u8] = embed "../examples/history.txt"
 
 fn with_tool(scene: fn()) {
   scenarios.run(main, autostart: false, () => {
     write_file("targets", example_targets)
+    write_file("history", example_history)
     scene()
   })
 }
@@ -100,5 +102,27 @@ test "decode prints the versions that have a stamp" with scenarios {
     expect run_command("decode windows 4.2.0 -t targets") == unusable(
       "'4.2.0' isn't a stamp for windows, which takes 4 dotted whole numbers below 2^63"
     )
+  })
+}
+
+test "approve prints the stamps only if every target's keeps its order" with scenarios {
+  with_tool(() => {
+    expect run_command("approve 4.2.0-rc.3 history -t targets")
+      == printed("windows=4.2.0.3003\nandroid=40200303")
+    expect run_command("approve 4.1.1 - -t targets", input: "v4.1.0 android=40101950")
+      == refused(["android: 40101900 isn't above 40101950, from the earlier 4.1.0"])
+    expect run_command("approve 4.1.1 - -t targets --only windows", input: "4.1.0 android=40101950")
+      == printed("4.1.1.9000")
+  })
+}
+
+test "approve stops at a damaged history, and warns of an empty one" with scenarios {
+  with_tool(() => {
+    expect run_command("approve 1.0.0 - -t targets", input: "0.9.0\nnightly")
+      == unusable("-:2: 'nightly' isn't a version: it has to start with three numbers, as in 4.2.0")
+    expect run_command("approve 1.0.0 - -t targets --only android") == CommandResult {
+      stdout: "10000900\n",
+      stderr: "stamp: warning: the history has no releases\n",
+    }
   })
 }

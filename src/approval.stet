@@ -1,0 +1,52 @@
+// Decides whether a new version's stamp may ship.
+import ./history { Release }
+import ./stamps { Refusal, Stamp }
+import ./targets { Target }
+import ./versions { Version }
+
+pub type Objection =
+  | untranslatable(Refusal)
+  | unknown_stamp(release: Version, Refusal)
+  | already_shipped(release: Version, shipped: Stamp)
+  | not_above(stamp: Stamp, release: Version, shipped: Stamp)
+  | not_below(stamp: Stamp, release: Version, shipped: Stamp)
+
+pub Objection is Shown {
+  fn text(self) -> Text {
+    match self {
+      :untranslatable(refusal) => "{refusal}"
+      :unknown_stamp(release, refusal) =>
+        "the history has to record {release}'s stamp, as {refusal}"
+      :already_shipped(release, shipped) => "{release} has already shipped, as {shipped}"
+      :not_above(stamp, release, shipped) =>
+        "{stamp} isn't above {shipped}, from the earlier {release}"
+      :not_below(stamp, release, shipped) =>
+        "{stamp} isn't below {shipped}, from the later {release}"
+    }
+  }
+}
+
+// The version needn't be the latest, so that an old line of releases can still get fixes.
+pub fn approve(target: Target, version: Version, releases: [Release]) -> Stamp {
+  stamp = stamps.translate(target, version) catch refusal { fail Objection.untranslatable(refusal) }
+  for release in releases {
+    if objection_from(release, target, version, stamp) is some(objection) { fail objection }
+  }
+
+  stamp
+}
+
+fn objection_from(release: Release, target: Target, version: Version, stamp: Stamp) -> Objection? {
+  past = release.version
+  match release.standing(target) {
+    :not_shipped => none
+    :unknown(refusal) => :unknown_stamp(past, refusal)
+    :shipped(shipped) if past.is_before(version) => {
+      if shipped < stamp { none } else { :not_above(stamp, past, shipped) }
+    }
+    :shipped(shipped) if version.is_before(past) => {
+      if stamp < shipped { none } else { :not_below(stamp, past, shipped) }
+    }
+    :shipped(shipped) => :already_shipped(past, shipped)
+  }
+}

@@ -1,0 +1,44 @@
+// Reads a release history, in which each line has a version, and may say what it shipped as:
+//
+//     4.1.0  android=40100  windows=-
+import ./lines { bad_entry }
+import ./stamps { Refusal, Stamp }
+import ./targets { Target }
+import ./versions { Version }
+
+// What's known of one release on one target.
+pub type Standing = shipped(Stamp) | not_shipped | unknown(Refusal)
+
+// `recorded` is keyed by the target's name.
+pub data Release { version: Version, recorded: Map<Text, Standing> = Map() }
+
+// What was recorded wins over the template, which may have changed since.
+pub fn Release.standing(self, target: Target) -> Standing {
+  if @recorded.get(target.name) is some(standing) { return standing }
+  stamp = stamps.translate(target, @version) catch refusal { return :unknown(refusal) }
+  :shipped(stamp)
+}
+
+pub fn parse(text: Str, known: [Target]) -> List<Release> {
+  var releases = List<Release>()
+  lines.each_entry(text, (version, words) => releases.push(parse_release(version, words, known)))
+  releases
+}
+
+fn parse_release(text: Str, words: [Str], known: [Target]) -> Release {
+  version = versions.parse(text) catch e { fail bad_entry("{e}") }
+  var recorded = Map<Text, Standing>()
+  for name, stamp in lines.parse_settings(words) {
+    target = known.first_where(each => each.name == name)
+      else fail bad_entry("no target is named '{name}'")
+    recorded[name] = parse_standing(target, stamp)
+  }
+
+  Release { version, recorded }
+}
+
+fn parse_standing(target: Target, text: Str) -> Standing {
+  if text == "-" { return :not_shipped }
+  stamp = stamps.parse(target, text) catch e { fail bad_entry("{e}") }
+  :shipped(stamp)
+}
