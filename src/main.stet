@@ -3,6 +3,7 @@ import cli
 import io
 import system
 import ./approval
+import ./audits
 import ./bumps
 import ./decoding
 import ./history { Release }
@@ -21,6 +22,8 @@ type Command =
   | decode(target: Text, stamp: Text, DecodeOptions)    // print the versions that have a stamp
   // print a new version's stamps, if they keep their order against a history
   | approve(version: Text, history: cli.FileOrDash, TargetOptions)
+  // report a history's collisions and reversed pairs
+  | audit(history: cli.FileOrDash, TargetOptions)
 
 data ExplainOptions {
   targets: cli.File?,  // also show how each of these targets stamps it
@@ -157,6 +160,23 @@ fn approve(text: Str, file: cli.FileOrDash, options: TargetOptions) -> Outcome {
   print_stamps(chosen, is_bare, target => approval.approve(target, version, releases))
 }
 
+fn audit(file: cli.FileOrDash, options: TargetOptions) -> Outcome {
+  known = read_targets(options.targets)
+  chosen = choose(known, options.only)
+  releases = read_history(file, known)
+  var outcome = Outcome.done
+  io.with_stdout(write => {
+    for at, target in chosen {
+      if at > 0 { write("\n") }
+      findings = audits.audit(target, releases)
+      if not findings.is_clean() { outcome = :refused }
+      reports.write_audit(target, findings, write)
+    }
+  })
+
+  outcome
+}
+
 fn run(command: Command) -> Outcome {
   match command {
     :explain(version, options) => explain(version, options)
@@ -164,6 +184,7 @@ fn run(command: Command) -> Outcome {
     :translate(version, options) => translate(version, options)
     :decode(target, stamp, options) => decode(target, stamp, options)
     :approve(version, file, options) => approve(version, file, options)
+    :audit(file, options) => audit(file, options)
   }
 }
 

@@ -126,3 +126,28 @@ test "approve stops at a damaged history, and warns of an empty one" with scenar
     }
   })
 }
+
+test "audit reports collisions and reversed pairs" with scenarios {
+  report = """
+    windows: 7 releases, 1 collision, 0 reversed pairs, 0 refused
+      collision: 4.1.0-rc and 4.1.0-rc.0 are both 4.1.0.3000
+
+    android: 8 releases, 1 collision, 1 reversed pair, 0 refused
+      collision: 4.1.0-rc and 4.1.0-rc.0 are both 40100300
+      reversed: 4.1.0 is before 4.1.1, but 40101950 is above 40101900
+    """
+  with_tool(() => {
+    expect run_command("audit history -t targets")
+      == CommandResult { exit_code: 1, stdout: "{report}\n" }
+  })
+}
+
+test "audit passes a sound history, and fails one with a release that has no stamp" with scenarios {
+  with_tool(() => {
+    expect run_command("audit - -t targets", input: "2.0.0\n1.0.0+a\n1.0.0+b").exit_code == 0
+
+    overflowed = run_command("audit - -t targets", input: "1.100.0")
+    expect overflowed.exit_code == 1
+    expect overflowed.stdout.contains("refused: 1.100.0, as minor 100 is above its field's limit")
+  })
+}

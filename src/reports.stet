@@ -1,5 +1,6 @@
 // The text that the longer commands print.
 import unicode
+import ./audits { Audit, Conflict }
 import ./stamps
 import ./targets { Target }
 import ./versions { Version }
@@ -36,6 +37,32 @@ fn stamp_with_fields(target: Target, version: Version) -> Text {
   }
 
   "{target.name}: {stamp}\n" + indented_table(rows, [:left, :right, :right, :right])
+}
+
+// Passes on a line at a time, since a bad template can put millions of pairs out of order.
+pub fn write_audit<E>(target: Target, audit: Audit, write: fn([u8]) fails E) {
+  collisions = audit.conflicts.count(conflict => audit.is_collision(conflict))
+  counts = [
+    (audit.shipments.size + audit.unstamped.size).with_noun("release", "releases"),
+    collisions.with_noun("collision", "collisions"),
+    (audit.conflicts.size - collisions).with_noun("reversed pair", "reversed pairs"),
+    "{audit.unstamped.size.with_commas()} refused",
+  ]
+  write("{target.name}: {counts.join(", ")}\n")
+  for conflict in audit.conflicts { write("  {describe_conflict(audit, conflict)}\n") }
+  for release in audit.unstamped {
+    write("  refused: {release.version}, as {release.refusal}\n")
+  }
+}
+
+fn describe_conflict(audit: Audit, conflict: Conflict) -> Text {
+  earlier = audit.shipments[conflict.earlier]
+  later = audit.shipments[conflict.later]
+  if audit.is_collision(conflict) {
+    "collision: {earlier.version} and {later.version} are both {later.stamp}"
+  } else {
+    "reversed: {earlier.version} is before {later.version}, but {earlier.stamp} is above {later.stamp}"
+  }
 }
 
 fn indented_table(rows: [List<Text>], alignments: [unicode.Align]) -> Text {

@@ -1,0 +1,65 @@
+import ./approval
+import ./samples { SmallVersion, Template }
+
+// A small version's place in the proper order, worked out without the code's comparison.
+fn position(small: SmallVersion) -> (Int, Int, Int, Int) {
+  step = match small.suffix {
+    :alpha => 0
+    :dev => 1
+    :bare => 2
+    :zero => 3
+    :rc => 4
+    :final | :rebuilt => 5
+  }
+
+  (small.major, small.minor, small.patch, step)
+}
+
+test "an audit finds what comparing every pair does" (
+  template: Template,
+  smalls: List<SmallVersion>,
+) {
+  target = samples.target(template.text)
+  releases = smalls.map(small => Release { version: small.version() })
+  numbers = releases.map(release => stamps.translate(target, release.version).numbers)
+  var expected = List<Text>()
+  for i, a in releases {
+    for j, b in releases {
+      if position(smalls[i]) < position(smalls[j]) and numbers[i] >= numbers[j] {
+        expected.push("{a.version} {b.version} {numbers[i] == numbers[j]}")
+      }
+    }
+  }
+
+  found = audit(target, releases)
+  reported = found.conflicts.map(conflict => {
+    (a, b) = (found.shipments[conflict.earlier], found.shipments[conflict.later])
+    "{a.version} {b.version} {found.is_collision(conflict)}"
+  })
+
+  expect reported.sorted() == expected.sorted()
+}
+
+test "a new version is approved exactly when the audit would stay clean" (
+  template: Template,
+  smalls: List<SmallVersion>,
+) {
+  target = samples.target(template.text)
+  var releases = List<Release>(), taken = Set<(Int, Int, Int, Int)>()
+  for small in smalls {
+    release = Release { version: small.version() }
+    is_approved = {
+      _ = approval.approve(target, release.version, releases)
+      true
+    } catch _ {
+      false
+    }
+
+    stays_clean = audit(target, releases + [release]).is_clean()
+    expect is_approved == (stays_clean and not taken.has(position(small)))
+    if is_approved {
+      releases.push(release)
+      taken.add(position(small))
+    }
+  }
+}
