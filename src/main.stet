@@ -9,6 +9,7 @@ import ./decoding
 import ./history { Release }
 import ./lines { BadLine }
 import ./reports
+import ./room
 import ./stamps { Stamp }
 import ./targets { Target }
 import ./templates
@@ -22,7 +23,7 @@ type Command =
   | decode(target: Text, stamp: Text, DecodeOptions)    // print the versions that have a stamp
   // print a new version's stamps, if they keep their order against a history
   | approve(version: Text, history: cli.FileOrDash, TargetOptions)
-  // report a history's collisions and reversed pairs
+  // report a history's collisions and reversed pairs, and the room left in each field
   | audit(history: cli.FileOrDash, TargetOptions)
 
 data ExplainOptions {
@@ -171,6 +172,7 @@ fn audit(file: cli.FileOrDash, options: TargetOptions) -> Outcome {
       findings = audits.audit(target, releases)
       if not findings.is_clean() { outcome = :refused }
       reports.write_audit(target, findings, write)
+      write(reports.room_table(room.measure(target, releases)))
     }
   })
 

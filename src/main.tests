@@ -127,14 +127,26 @@ test "approve stops at a damaged history, and warns of an empty one" with scenar
   })
 }
 
-test "audit reports collisions and reversed pairs" with scenarios {
+test "audit reports collisions, reversed pairs and room" with scenarios {
   report = """
     windows: 7 releases, 1 collision, 0 reversed pairs, 0 refused
       collision: 4.1.0-rc and 4.1.0-rc.0 are both 4.1.0.3000
+      field   limit  highest     left  set by
+      major   65535        4    65531  4.0.0
+      minor   65535        2    65533  4.2.0-beta.12
+      patch   65535        1    65534  4.1.1
+      stage       9        9  6 ranks
+      number    999       12      987  4.2.0-beta.12
 
     android: 8 releases, 1 collision, 1 reversed pair, 0 refused
       collision: 4.1.0-rc and 4.1.0-rc.0 are both 40100300
       reversed: 4.1.0 is before 4.1.1, but 40101950 is above 40101900
+      field   limit  highest     left  set by
+      major     209        4      205  4.0.0
+      minor      99        9       90  3.9.0
+      patch      99        1       98  4.1.1
+      stage       9        9  6 ranks
+      number     99       12       87  4.2.0-beta.12
     """
   with_tool(() => {
     expect run_command("audit history -t targets")
@@ -148,6 +160,7 @@ test "audit passes a sound history, and fails one with a release that has no sta
 
     overflowed = run_command("audit - -t targets", input: "1.100.0")
     expect overflowed.exit_code == 1
+    expect overflowed.stdout.contains("100  over by 1  1.100.0")
     expect overflowed.stdout.contains("refused: 1.100.0, as minor 100 is above its field's limit")
   })
 }

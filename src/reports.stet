@@ -1,6 +1,8 @@
 // The text that the longer commands print.
 import unicode
 import ./audits { Audit, Conflict }
+import ./fields { Source }
+import ./room { Room }
 import ./stamps
 import ./targets { Target }
 import ./versions { Version }
@@ -63,6 +65,27 @@ fn describe_conflict(audit: Audit, conflict: Conflict) -> Text {
   } else {
     "reversed: {earlier.version} is before {later.version}, but {earlier.stamp} is above {later.stamp}"
   }
+}
+
+pub fn room_table(rooms: [Room]) -> Text {
+  var rows: List<List<Text>> = [["field", "limit", "highest", "left", "set by"]]
+  for Room { field, highest, left, set_by } in rooms {
+    var row: List<Text> = [
+      "{field.source}",
+      "{field.limit}",
+      "{highest}",
+      describe_left(field.source, left),
+    ]
+    if set_by is some(version) { row.push("{version}") }
+    rows.push(row)
+  }
+
+  indented_table(rows, [:left, :right, :right, :right])
+}
+
+fn describe_left(source: Source, left: Int) -> Text {
+  if source == :stage { return left.with_noun("rank", "ranks") }
+  if left < 0 { "over by {-left}" } else { "{left}" }
 }
 
 fn indented_table(rows: [List<Text>], alignments: [unicode.Align]) -> Text {

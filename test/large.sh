@@ -1,0 +1,24 @@
+#!/bin/sh
+# Runs the built program, $PROGRAM, over histories far longer than a real product's.
+set -eu
+
+echo 'store {major:2d}{minor:2d}{patch:2d}{stage:1d}{number:2d} dev=0 beta=1 final=9' > targets
+
+# In each of 100,000 versions, dev is ranked below beta but sorts after it. The newest come first.
+awk 'BEGIN {
+  for (n = 99999; n >= 0; n--) {
+    core = int(n / 10000) "." int(n / 100) % 100 "." n % 100
+    print core; print core "-dev.1"; print core "-beta.1"
+  }
+}' > history
+
+code=0
+"$PROGRAM" audit history -t targets > out || code=$?
+test "$code" = 1
+test "$(head -n 1 out)" = 'store: 300,000 releases, 0 collisions, 100,000 reversed pairs, 0 refused'
+test "$("$PROGRAM" approve 10.0.0 - -t targets < history)" = store=100000900
+
+# With no patch field, every two of these 1,000 releases collide.
+echo 'store {major:2d}{minor:2d}' > targets
+awk 'BEGIN { for (n = 0; n < 1000; n++) print "1.0." n }' > history
+test "$("$PROGRAM" audit history -t targets | grep -c 'collision:')" = 499500
