@@ -38,19 +38,53 @@ pub fn Values.get(self, source: Source) -> Natural {
 
 pub fn Field.fits(self, values: Values) -> Bool { values.get(@source) <= @limit }
 
-// Joins the fields' values into one number, as if each were a digit in a base of its own.
+pub spec fn all_fit(fields: [Field], values: Values) -> Bool {
+  every field in fields { values.get(field.source) <= field.limit }
+}
+
+// The number that the fields' values make, if each is a digit in a base of its own.
+pub spec fn number_of(fields: [Field], values: Values) -> Int {
+  claim result >= 0
+
+  last = fields.last() else return 0
+  number_of(fields[..fields.size - 1], values) * (last.limit + 1) + values.get(last.source)
+}
+
 pub fn pack(fields: [Field], values: Values) -> Int {
-  proved require every field in fields { field.fits(values) }
+  proved require all_fit(fields, values)
+  claim result == number_of(fields, values)
 
   var packed = 0
-  for field in fields { packed = packed * field.radix() + values.get(field.source) }
+  for at, field in fields {
+    invariant packed == number_of(fields[..at], values)
+
+    packed = packed * field.radix() + values.get(field.source)
+  }
+
   packed
 }
 
 // Splits a number into its fields' values, or returns none if they can't make that number.
 pub fn unpack(fields: [Field], packed: Int) -> List<Int>? {
+  // Each value that was packed comes back whole, so none was cut short or carried into another.
+  claim every original: Values {
+    if all_fit(fields, original) and packed == number_of(fields, original) {
+      result is some(found)
+        and found.size == fields.size
+        and every i in 0..fields.size { found[i] == original.get(fields[i].source) }
+    }
+  }
+
   var values = List.filled(fields.size, 0), rest = packed
   for at, field in reverse fields {
+    invariant values.size == fields.size
+    invariant every original: Values {
+      if all_fit(fields, original) and packed == number_of(fields, original) {
+        rest == number_of(fields[..at], original)
+          and every i in at..fields.size { values[i] == original.get(fields[i].source) }
+      }
+    }
+
     values[at] = rest.floor_mod(field.radix())
     rest = rest.floor_div(field.radix())
   }

@@ -47,7 +47,20 @@ pub Refusal is Shown {
   }
 }
 
+// True if the stamp is these values, each within its field's limit.
+spec fn encodes(stamp: Stamp, target: Target, values: Values) -> Bool {
+  stamp.numbers.size == target.layout.size and every i in 0..target.layout.size {
+    fields.all_fit(target.layout[i], values)
+      and stamp.numbers[i] == fields.number_of(target.layout[i], values)
+  }
+}
+
 pub fn translate(target: Target, version: Version) -> Stamp {
+  claim if succeeds { encodes(result, target, values_of(target, version)) }
+  claim if values_of(target, version) returns needed {
+    succeeds == every group in target.layout { fields.all_fit(group, needed) }
+  }
+
   values = values_of(target, version)
   for group in target.layout {
     for field in group {
@@ -59,6 +72,22 @@ pub fn translate(target: Target, version: Version) -> Stamp {
 }
 
 pub fn values_of(target: Target, version: Version) -> Values {
+  claim if succeeds {
+    result.get(:major) == version.major
+      and result.get(:minor) == version.minor
+      and result.get(:patch) == version.patch
+  }
+
+  claim match version.prerelease {
+    [] => succeeds and result.get(:stage) == target.final_rank and result.get(:number) == 0
+    [word] => fails
+      or (target.stage_ranks.get(word.word) == result.get(:stage) and result.get(:number) == 0)
+    [word, count] => fails
+      or (target.stage_ranks.get(word.word) == result.get(:stage)
+        and result.get(:number) == count.number)
+    else => fails
+  }
+
   Version { major, minor, patch, .. } = version
   if version.is_final() {
     return Values { major, minor, patch, stage: target.final_rank, number: 0 }
