@@ -91,3 +91,26 @@ pub fn unpack(fields: [Field], packed: Int) -> List<Int>? {
 
   if rest == 0 { values } else { none }
 }
+
+// The first field whose values differ decides the order of two numbers.
+pub proof fn first_difference_decides(fields: [Field], low: Values, high: Values, at: Int) {
+  require 0 <= at < fields.size, all_fit(fields, low)
+  require every i in 0..at { low.get(fields[i].source) == high.get(fields[i].source) }
+  require low.get(fields[at].source) < high.get(fields[at].source)
+
+  claim number_of(fields, low) < number_of(fields, high)
+
+  front = fields[..fields.size - 1]
+  if at == front.size {
+    same_values_tie(front, low, high)
+  } else {
+    first_difference_decides(front, low, high, at)
+    scaling_keeps_order(number_of(front, low), number_of(front, high), fields[front.size].limit + 1)
+  }
+}
+
+pub proof fn same_values_tie(fields: [Field], a: Values, b: Values) {
+  require every field in fields { a.get(field.source) == b.get(field.source) }
+
+  claim number_of(fields, a) == number_of(fields, b)
+}

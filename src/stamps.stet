@@ -1,6 +1,6 @@
 // Translates versions into stamps.
 import ./fields { Field, Values }
-import ./targets { Target }
+import ./targets { Target, is_about_prerelease }
 import ./versions { Version }
 
 // Platforms compare stamps by their numbers, from left to right.
@@ -98,4 +98,46 @@ pub fn values_of(target: Target, version: Version) -> Values {
   (stage, number) = version.stage_and_number() else fail Refusal.odd_prerelease
   rank = target.stage_ranks.get(stage) else fail Refusal.unranked(stage)
   Values { major, minor, patch, stage: rank, number }
+}
+
+pub proof fn build_never_changes_a_stamp(target: Target, version: Version, build: Text) {
+  claim if translate(target, version) returns stamp {
+    translate(target, Version { ..version, build }) == stamp
+  }
+}
+
+pub proof fn prerelease_is_stamped_below_its_final(target: Target, version: Version) {
+  require version.prerelease.size > 0
+
+  claim if translate(target, version) returns early
+      and translate(target, version.final_release()) returns final {
+    early < final
+  }
+
+  if translate(target, version) returns early
+      and translate(target, version.final_release()) returns final {
+    if values_of(target, version) returns low
+        and values_of(target, version.final_release()) returns high {
+      stage_decides(target, early, low, final, high)
+    }
+  }
+}
+
+proof fn stage_decides(target: Target, early: Stamp, low: Values, final: Stamp, high: Values) {
+  require targets.has_leading_stage(target.layout)
+  require encodes(early, target, low), encodes(final, target, high)
+  require low.major == high.major, low.minor == high.minor, low.patch == high.patch
+  require low.stage < high.stage
+
+  claim early < final
+
+  if target.layout.find_where(group => group.any(is_about_prerelease)) is some(number_at)
+      and target.layout[number_at].find_where(is_about_prerelease) is some(at) {
+    fields.first_difference_decides(target.layout[number_at], low, high, at)
+    prove every i in 0..number_at { early.numbers[i] == final.numbers[i] } by {
+      fields.same_values_tie(target.layout[i], low, high)
+    }
+
+    prove early.numbers[number_at] < final.numbers[number_at]
+  }
 }

@@ -13,6 +13,14 @@ pub type Target {
   pub readonly final_rank: Natural = 0,
 }
   claim every _, rank in @stage_ranks { rank < @final_rank }
+  claim @stage_ranks.is_empty() or has_leading_stage(@layout)
+
+// True if there's a stage field, with no number field before it.
+pub spec fn has_leading_stage(layout: [List<Field>]) -> Bool {
+  layout.find_where(group => group.any(is_about_prerelease)) is some(number_at)
+    and layout[number_at].find_where(is_about_prerelease) is some(at)
+    and layout[number_at][at].source == :stage
+}
 
 pub type Flaw =
   | repeated_field(Source)
@@ -79,4 +87,4 @@ fn first_prerelease_field(layout: [List<Field>]) -> Field? {
   group.first_where(is_about_prerelease)
 }
 
-fn is_about_prerelease(field: Field) -> Bool { field.source is :stage | :number }
+pub fn is_about_prerelease(field: Field) -> Bool { field.source is :stage | :number }
