@@ -1,5 +1,5 @@
 // Decides whether a new version's stamp may ship.
-import ./history { Release }
+import ./history { Release, Standing }
 import ./stamps { Refusal, Stamp }
 import ./targets { Target }
 import ./versions { Version }
@@ -26,8 +26,26 @@ pub Objection is Shown {
   }
 }
 
+// True if the two stamps differ, and are in the same order as their versions.
+spec fn keeps_order(version: Version, stamp: Stamp, past: Version, standing: Standing) -> Bool {
+  match standing {
+    :shipped(shipped) => stamp != shipped
+      and (stamp < shipped) == version.is_before(past)
+      and (shipped < stamp) == past.is_before(version)
+    :not_shipped => true
+    :unknown(_) => false
+  }
+}
+
 // The version needn't be the latest, so that an old line of releases can still get fixes.
 pub fn approve(target: Target, version: Version, releases: [Release]) -> Stamp {
+  claim if succeeds { result == stamps.translate(target, version) }
+  claim if stamps.translate(target, version) returns new {
+    succeeds == every release in releases {
+      keeps_order(version, new, release.version, release.standing(target))
+    }
+  }
+
   stamp = stamps.translate(target, version) catch refusal { fail Objection.untranslatable(refusal) }
   for release in releases {
     if objection_from(release, target, version, stamp) is some(objection) { fail objection }

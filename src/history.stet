@@ -14,6 +14,14 @@ pub data Release { version: Version, recorded: Map<Text, Standing> = Map() }
 
 // What was recorded wins over the template, which may have changed since.
 pub fn Release.standing(self, target: Target) -> Standing {
+  claim if @recorded.get(target.name) is some(recorded) {
+    result == recorded
+  } else if stamps.translate(target, @version) returns translated {
+    result == :shipped(translated)
+  } else {
+    result is :unknown(_)
+  }
+
   if @recorded.get(target.name) is some(standing) { return standing }
   stamp = stamps.translate(target, @version) catch refusal { return :unknown(refusal) }
   :shipped(stamp)
