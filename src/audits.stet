@@ -19,7 +19,40 @@ pub fn Audit.is_collision(self, conflict: Conflict) -> Bool {
   @shipments[conflict.earlier].stamp == @shipments[conflict.later].stamp
 }
 
+spec fn is_conflict(shipments: [Shipment], earlier: Int, later: Int) -> Bool {
+  0 <= earlier < shipments.size
+    and 0 <= later < shipments.size
+    and shipments[earlier].version.is_before(shipments[later].version)
+    and not shipments[earlier].stamp < shipments[later].stamp
+}
+
+spec fn is_listed(conflicts: [Conflict], earlier: Int, later: Int) -> Bool {
+  any conflict in conflicts { conflict.earlier == earlier and conflict.later == later }
+}
+
+spec fn are_all_real(conflicts: [Conflict], shipments: [Shipment]) -> Bool {
+  every conflict in conflicts { is_conflict(shipments, conflict.earlier, conflict.later) }
+}
+
+// True if every conflict is listed whose later shipment is among the first `count`.
+spec fn misses_none(conflicts: [Conflict], shipments: [Shipment], count: Int) -> Bool {
+  every later in 0..count {
+    every earlier in 0..shipments.size {
+      if is_conflict(shipments, earlier, later) { is_listed(conflicts, earlier, later) }
+    }
+  }
+}
+
 pub fn audit(target: Target, releases: [Release]) -> Audit {
+  claim every release in releases {
+    if release.standing(target) is :shipped(stamp) {
+      result.shipments.has(Shipment { version: release.version, stamp })
+    }
+  }
+
+  claim are_all_real(result.conflicts, result.shipments)
+  claim misses_none(result.conflicts, result.shipments, result.shipments.size)
+
   var shipments = List<Shipment>(), unstamped = List<Unstamped>()
   for release in releases {
     match release.standing(target) {
@@ -37,10 +70,28 @@ pub fn audit(target: Target, releases: [Release]) -> Audit {
 // This is an insertion sort by stamp, of shipments that are in order of version. Each one passes
 // just those that it conflicts with, so a long history doesn't need every pair compared.
 fn find_conflicts(shipments: [Shipment]) -> List<Conflict> {
+  proved require shipments.sorted((a, b) => a.version.is_before(b.version))
+  claim are_all_real(result, shipments) and misses_none(result, shipments, shipments.size)
+
   var conflicts = List<Conflict>(), by_stamp = List<Size>()
   for later, shipment in shipments {
+    invariant every index in by_stamp { index < later }
+    invariant every index in 0..later { by_stamp.has(index) }
+    invariant every j in 0..by_stamp.size {
+      every i in 0..j { shipments[by_stamp[i]].stamp <= shipments[by_stamp[j]].stamp }
+    }
+
+    invariant are_all_real(conflicts, shipments) and misses_none(conflicts, shipments, later)
+
     var place = by_stamp.size
     while place > 0 and shipments[by_stamp[place - 1]].stamp >= shipment.stamp {
+      invariant 0 <= place <= by_stamp.size
+      invariant are_all_real(conflicts, shipments) and misses_none(conflicts, shipments, later)
+      invariant every i in place..by_stamp.size { shipments[by_stamp[i]].stamp >= shipment.stamp }
+      invariant every i in place..by_stamp.size {
+        if is_conflict(shipments, by_stamp[i], later) { is_listed(conflicts, by_stamp[i], later) }
+      }
+
       place -= 1
       earlier = by_stamp[place]
       if shipments[earlier].version.is_before(shipment.version) {
