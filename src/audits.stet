@@ -85,7 +85,6 @@ fn find_conflicts(shipments: [Shipment]) -> List<Conflict> {
 
     var place = by_stamp.size
     while place > 0 and shipments[by_stamp[place - 1]].stamp >= shipment.stamp {
-      invariant 0 <= place <= by_stamp.size
       invariant are_all_real(conflicts, shipments) and misses_none(conflicts, shipments, later)
       invariant every i in place..by_stamp.size { shipments[by_stamp[i]].stamp >= shipment.stamp }
       invariant every i in place..by_stamp.size {

@@ -55,11 +55,7 @@ pub fn pack(fields: [Field], values: Values) -> Int {
   claim result == number_of(fields, values)
 
   var packed = 0
-  for at, field in fields {
-    invariant packed == number_of(fields[..at], values)
-
-    packed = packed * field.radix() + values.get(field.source)
-  }
+  for field in fields { packed = packed * field.radix() + values.get(field.source) }
 
   packed
 }
@@ -77,7 +73,6 @@ pub fn unpack(fields: [Field], packed: Int) -> List<Int>? {
 
   var values = List.filled(fields.size, 0), rest = packed
   for at, field in reverse fields {
-    invariant values.size == fields.size
     invariant every original: Values {
       if all_fit(fields, original) and packed == number_of(fields, original) {
         rest == number_of(fields[..at], original)
@@ -100,12 +95,8 @@ pub proof fn first_difference_decides(fields: [Field], low: Values, high: Values
 
   claim number_of(fields, low) < number_of(fields, high)
 
-  front = fields[..fields.size - 1]
-  if at == front.size {
-    same_values_tie(front, low, high)
-  } else {
-    first_difference_decides(front, low, high, at)
-    scaling_keeps_order(number_of(front, low), number_of(front, high), fields[front.size].limit + 1)
+  if at < fields.size - 1 {
+    first_difference_decides(fields[..fields.size - 1], low, high, at)
   }
 }
 

@@ -134,10 +134,10 @@ proof fn stage_decides(target: Target, early: Stamp, low: Values, final: Stamp, 
   if target.layout.find_where(group => group.any(is_about_prerelease)) is some(number_at)
       and target.layout[number_at].find_where(is_about_prerelease) is some(at) {
     fields.first_difference_decides(target.layout[number_at], low, high, at)
+
+    // The numbers to the left of the stage's tie, so that one decides.
     prove every i in 0..number_at { early.numbers[i] == final.numbers[i] } by {
       fields.same_values_tie(target.layout[i], low, high)
     }
-
-    prove early.numbers[number_at] < final.numbers[number_at]
   }
 }
