@@ -17,3 +17,16 @@
 5. An audit reports every collision and every reversed pair, and none that isn't one.
 6. Decoding a stamp gives back the version that it was made from, and none with another stamp.
 7. A bump always gives a later version.
+
+## Other rules
+- A version may start with a `v`, which isn't printed. Its numbers, and a stamp's, are below 2^63.
+- Stage names are case-sensitive. `rc3` is a stage of its own, and not `rc.3`. A stage that's named
+  `final` or `max` can't be given a rank.
+- Bumping the major, minor or patch always raises that number, even from a prerelease. A bump drops
+  build metadata, starts a new stage at 1, and refuses to go back to an earlier stage.
+- A stamp is printed without leading zeros, and may be read with them.
+- A recorded stamp needs as many dotted numbers as its target's template, but needn't fit its fields.
+- A history line that can't be read, or that names an unknown target, stops the command.
+- An empty history is allowed, with a warning.
+- Conflicts among past releases don't block the approval of a stamp that's in order with them all.
+  A refusal gives the first objection for each target.

@@ -17,10 +17,11 @@ import ./versions { StageName }
 
 // Translates release versions into the stamps that installers and stores accept.
 type Command =
-  | explain(version: Text, ExplainOptions)              // show a version's parts
-  | bump(step: bumps.Step, version: Text, BumpOptions)  // print the next version
-  | translate(version: Text, TargetOptions)             // print a version's stamps
-  | decode(target: Text, stamp: Text, DecodeOptions)    // print the versions that have a stamp
+  | explain(version: Text, ExplainOptions)  // show a version's parts
+  // print the next version, where STEP is major, minor, patch, pre or final
+  | bump(step: bumps.Step, version: Text, BumpOptions)
+  | translate(version: Text, TargetOptions)           // print a version's stamps
+  | decode(target: Text, stamp: Text, DecodeOptions)  // print the versions that have a stamp
   // print a new version's stamps, if they keep their order against a history
   | approve(version: Text, history: cli.FileOrDash, TargetOptions)
   // report a history's collisions and reversed pairs, and the room left in each field
