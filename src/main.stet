@@ -131,7 +131,7 @@ fn bump(step: bumps.Step, text: Str, options: BumpOptions) -> Outcome {
     return :refused
   }
 
-  Console.print("{next}")
+  io.write_stdout("{next}\n")
   :done
 }
 
@@ -149,7 +149,7 @@ fn decode(name: Str, text: Str, options: DecodeOptions) -> Outcome {
     return :refused
   }
 
-  for version in found { Console.print(version) }
+  for version in found { io.write_stdout("{version}\n") }
   :done
 }
 

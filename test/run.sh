@@ -26,3 +26,17 @@ expect_text out 'sorts before 4.2.0'
 
 expect_exit 2 "$PROGRAM" explain 4.2
 expect_text err "isn't a version"
+
+echo 'store {major:2d}{minor:2d}{patch:2d}' > targets
+echo '1.0.0 store=20000' > history
+expect_exit 1 "$PROGRAM" approve 1.0.1 history -t targets
+expect_text err "10001 isn't above 20000"
+
+# Every command reports lost output in the same way.
+if [ -w /dev/full ]; then
+  for arguments in 'explain 1.0.0' 'bump major 1.0.0' 'translate 1.0.0 -t targets' \
+    'decode store 1 -t targets' 'approve 3.0.0 history -t targets' 'audit history -t targets'; do
+    expect_exit 2 sh -c '"$PROGRAM" $1 > /dev/full' sh "$arguments"
+    expect_text err 'standard output'
+  done
+fi
