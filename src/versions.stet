@@ -1,4 +1,5 @@
 // Semantic versions and their order, as Semantic Versioning 2.0.0 defines them.
+import ./precedence
 
 pub type Natural = Int where it >= 0
 
@@ -44,9 +45,19 @@ pub fn Version.stage_and_number(self) -> (Str, Natural)? {
 }
 
 pub fn Version.is_before(self, other: Version) -> Bool {
+  claim result == precedence.precedes(self, other)
+
+  proof precedence.lists_compare_as_prereleases(@prerelease, other.prerelease)
   core = (@major, @minor, @patch, @is_final())
   other_core = (other.major, other.minor, other.patch, other.is_final())
   core < other_core or (core == other_core and @prerelease < other.prerelease)
+}
+
+// No versions go round in a circle, and two tie only if nothing but their build metadata differs.
+pub proof fn order_is_total(a: Version, b: Version, c: Version) {
+  claim not (a.is_before(b) and b.is_before(a))
+  claim if a.is_before(b) and b.is_before(c) { a.is_before(c) }
+  claim (not a.is_before(b) and not b.is_before(a)) == (Version { ..a, build: b.build } == b)
 }
 
 pub proof fn prerelease_is_before_its_final(prerelease: Version, final: Version) {

@@ -15,6 +15,35 @@ test "versions sort as the standard says, whatever their build metadata" {
   }
 }
 
+// In ascending order. Comparing them as text, ignoring case or reading digits within a word as a
+// number would each give another order.
+const ascending_identifiers: List<Text> = [
+  "0", "9", "10", "9223372036854775807", "-", "-1", "00a", "10a", "9a", "B", "a", "a10", "a9",
+]
+
+type IdentifierPlace = Int where 0 <= it < 13
+type PrereleasePlaces = List<IdentifierPlace> where it.size <= 3
+
+fn prerelease_at(places: [IdentifierPlace]) -> Version {
+  parse("1.0.0-" + places.map(place => ascending_identifiers[place]).join("."))
+}
+
+test "written prereleases sort by their first difference, however far in it is" (
+  common: PrereleasePlaces,
+  first_tail: PrereleasePlaces,
+  second_tail: PrereleasePlaces,
+) {
+  for i, _ in ascending_identifiers {
+    first = prerelease_at(common + [i] + first_tail)
+    expect first.is_before(prerelease_at(common + [i] + first_tail + [0]))
+    for j, _ in ascending_identifiers {
+      if i != j {
+        expect first.is_before(prerelease_at(common + [j] + second_tail)) == (i < j)
+      }
+    }
+  }
+}
+
 test "a version prints as it was written" {
   build = each("", "+001", "+exp.sha-5114f85")
   for text in ascending { expect "{parse(text + build)}" == text + build }
