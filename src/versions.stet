@@ -1,4 +1,5 @@
 // Semantic versions and their order, as Semantic Versioning 2.0.0 defines them.
+import ./grammar
 import ./precedence
 
 pub type Natural = Int where it >= 0
@@ -99,10 +100,16 @@ pub InvalidVersion is Shown {
 
 // Accepts a leading v, as release tags often have one.
 pub fn parse(text: Str) -> Version {
+  claim succeeds == grammar.is_version(text.trim_prefix("v"))
+  claim if succeeds { grammar.spells(text.trim_prefix("v"), result) }
+
   parse_bare(text.trim_prefix("v")) catch flaw { fail InvalidVersion { given: text, flaw } }
 }
 
 fn parse_bare(text: Str) -> Version {
+  claim succeeds == grammar.is_version(text)
+  claim if succeeds { grammar.spells(text, result) }
+
   (ordered_part, build) = text.cut('+')
   (core, prerelease) = ordered_part.cut('-')
   [major, minor, patch] = core.split('.').list() else fail Flaw.not_three_numbers
@@ -124,6 +131,9 @@ fn parse_bare(text: Str) -> Version {
 }
 
 fn parse_identifier(text: Str) -> Identifier {
+  claim succeeds == grammar.is_prerelease_identifier(text)
+  claim if succeeds { grammar.spells_identifier(text, result) }
+
   if not is_identifier(text) { fail Flaw.bad_identifier }
   if is_digits(text) {
     Identifier { number: parse_number(text) }
@@ -133,6 +143,10 @@ fn parse_identifier(text: Str) -> Identifier {
 }
 
 fn parse_number(digits: Str) -> Natural {
+  claim succeeds == grammar.is_number(digits)
+  claim if succeeds { digits.bytes == decimal(result) }
+
+  proof one_decimal(digits)
   if digits.size > 1 and digits.starts_with("0") { fail Flaw.leading_zero }
   digits.parse_digits(10) else fail Flaw.huge_number
 }
