@@ -11,8 +11,23 @@ pub data Field { source: Source, limit: Limit }
 
 fn Field.radix(self) -> Int { @limit + 1 }
 
-// The largest number that these fields make side by side, or none if that doesn't fit in an Int.
+// The largest number that these fields make side by side.
+pub spec fn ceiling_of(fields: [Field]) -> Int {
+  claim result >= 0
+
+  last = fields.last() else return 0
+  digit = if last.source is :fixed(digits) { digits } else { last.limit }
+  ceiling_of(fields[..fields.size - 1]) * (last.limit + 1) + digit
+}
+
+// Returns none if the number doesn't fit in an Int.
 pub fn largest_number(fields: [Field]) -> Int? {
+  claim if result is some(found) {
+    found == ceiling_of(fields)
+  } else {
+    ceiling_of(fields) > Int.max_value()
+  }
+
   var largest = 0
   for field in fields {
     value = if field.source is :fixed(digits) { digits } else { field.limit }
@@ -45,19 +60,32 @@ pub spec fn all_fit(fields: [Field], values: Values) -> Bool {
 // The number that the fields' values make, if each is a digit in a base of its own.
 pub spec fn number_of(fields: [Field], values: Values) -> Int {
   claim result >= 0
+  claim if all_fit(fields, values) { result <= ceiling_of(fields) }
 
   last = fields.last() else return 0
   number_of(fields[..fields.size - 1], values) * (last.limit + 1) + values.get(last.source)
 }
 
 pub fn pack(fields: [Field], values: Values) -> Int {
-  proved require all_fit(fields, values)
+  proved require all_fit(fields, values), ceiling_of(fields) <= Int.max_value()
+  claim never panics
   claim result == number_of(fields, values)
 
   var packed = 0
-  for field in fields { packed = packed * field.radix() + values.get(field.source) }
+  for at, field in fields {
+    invariant packed == number_of(fields[..at], values)
+
+    proof fewer_fields_make_less(fields, at + 1)
+    packed = packed * field.radix() + values.get(field.source)
+  }
 
   packed
+}
+
+proof fn fewer_fields_make_less(fields: [Field], count: Int) {
+  require 0 <= count <= fields.size
+
+  claim ceiling_of(fields[..count]) <= ceiling_of(fields)
 }
 
 // Splits a number into its fields' values, or returns none if they can't make that number.

@@ -56,6 +56,11 @@ spec fn encodes(stamp: Stamp, target: Target, values: Values) -> Bool {
 }
 
 pub fn translate(target: Target, version: Version) -> Stamp {
+  claim never panics
+  claim if succeeds and target.max is some(allowed) {
+    every number in result.numbers { 0 <= number <= allowed }
+  }
+
   claim if succeeds { encodes(result, target, values_of(target, version)) }
   claim if values_of(target, version) returns needed {
     succeeds == every group in target.layout { fields.all_fit(group, needed) }

@@ -11,7 +11,13 @@ pub type Target {
   // With no stage field, there are no stage ranks, and the final rank is unused.
   pub readonly stage_ranks: Map<Text, Natural> = Map(),
   pub readonly final_rank: Natural = 0,
+  // The largest number that the platform accepts.
+  pub readonly max: Int?,
 }
+  claim every group in @layout { fields.ceiling_of(group) <= Int.max_value() }
+  claim if @max is some(allowed) {
+    every group in @layout { fields.ceiling_of(group) <= allowed }
+  }
   claim every _, rank in @stage_ranks { rank < @final_rank }
   claim @stage_ranks.is_empty() or has_leading_stage(@layout)
 
@@ -47,14 +53,22 @@ pub Flaw is Shown {
   }
 }
 
-// `max` is the largest number that the platform accepts. It's checked against the whole template,
-// so that every value within a field's limit can be used.
+// `max` is checked against the whole template, so that every value within a field's limit can be
+// used.
 pub fn Target.new(
   name: Str,
   take layout: List<List<Field>>,
   take ranks: Ranks,
   max: Int?,
 ) -> Target {
+  claim if succeeds {
+    result.name == name and result.layout == layout and result.max == max
+  }
+
+  claim if succeeds {
+    result.stage_ranks == ranks.stages and result.final_rank == (ranks.final else 0)
+  }
+
   all_fields = layout.flat_map(group => group)
   for source in [Source.major, :minor, :patch, :stage, :number] {
     if all_fields.count(field => field.source == source) > 1 { fail Flaw.repeated_field(source) }
@@ -67,7 +81,7 @@ pub fn Target.new(
 
   stage = first_prerelease_field(layout) else {
     if ranks != Ranks {} { fail Flaw.ranks_without_stage }
-    return Target { name, layout }
+    return Target { name, layout, max }
   }
 
   // If the number came first, rc.1 would outweigh its final release, whose number is 0.
@@ -79,7 +93,7 @@ pub fn Target.new(
     if rank >= final_rank { fail Flaw.not_below_final(stage_name) }
   }
 
-  Target { name, layout, stage_ranks: ranks.stages, final_rank }
+  Target { name, layout, stage_ranks: ranks.stages, final_rank, max }
 }
 
 fn first_prerelease_field(layout: [List<Field>]) -> Field? {

@@ -22,6 +22,18 @@ test "a template may reach its maximum, and not pass it" {
   expect complaint(`t {major:62b}{minor:2b}`).contains("can add up to more than")
 }
 
+test "the maximum is kept as written, and limits each of the dotted numbers" {
+  template = each(`{major:2d}.{minor:1d}.0`, `0.{major:2d}.{minor:1d}`, `0.{major:1d}.9{minor:1d}`)
+  expect parse("t {template}")[0].max is none
+  expect parse("t {template} max=99")[0].max == 99
+  for max in [0, 98] {
+    expect complaint("t {template} max={max}").contains("above max={max},")
+  }
+
+  expect parse(`t {stage:2d} max=99 rc=1 final=2`)[0].max == 99
+  expect complaint(`t {stage:2d} max=98 rc=1 final=2`).contains("can reach 99")
+}
+
 test "a template that could put a prerelease after its final release is refused" {
   expect complaint(`t {stage:1d} rc=9 final=9`) == "1: rc has to rank below final"
   expect complaint(`t {stage:1d} rc=1 final=0`) == "1: rc has to rank below final"
