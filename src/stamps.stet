@@ -55,6 +55,16 @@ spec fn encodes(stamp: Stamp, target: Target, values: Values) -> Bool {
   }
 }
 
+// True of a final release, and of a prerelease that's a ranked stage with at most one number.
+spec fn can_express(target: Target, version: Version) -> Bool {
+  match version.prerelease {
+    [] => true
+    [word] => word.word != "" and target.stage_ranks.has(word.word)
+    [word, count] => word.word != "" and target.stage_ranks.has(word.word) and count.word == ""
+    else => false
+  }
+}
+
 pub fn translate(target: Target, version: Version) -> Stamp {
   claim never panics
   claim if succeeds and target.max is some(allowed) {
@@ -62,9 +72,9 @@ pub fn translate(target: Target, version: Version) -> Stamp {
   }
 
   claim if succeeds { encodes(result, target, values_of(target, version)) }
-  claim if values_of(target, version) returns needed {
-    succeeds == every group in target.layout { fields.all_fit(group, needed) }
-  }
+  claim succeeds
+    == (can_express(target, version)
+      and every group in target.layout { fields.all_fit(group, values_of(target, version)) })
 
   values = values_of(target, version)
   for group in target.layout {
@@ -83,14 +93,15 @@ pub fn values_of(target: Target, version: Version) -> Values {
       and result.get(:patch) == version.patch
   }
 
-  claim match version.prerelease {
-    [] => succeeds and result.get(:stage) == target.final_rank and result.get(:number) == 0
-    [word] => fails
-      or (target.stage_ranks.get(word.word) == result.get(:stage) and result.get(:number) == 0)
-    [word, count] => fails
-      or (target.stage_ranks.get(word.word) == result.get(:stage)
-        and result.get(:number) == count.number)
-    else => fails
+  claim succeeds == can_express(target, version)
+  claim if succeeds {
+    match version.prerelease {
+      [] => result.stage == target.final_rank and result.number == 0
+      [word] => target.stage_ranks.get(word.word) == result.stage and result.number == 0
+      [word, count] =>
+        target.stage_ranks.get(word.word) == result.stage and result.number == count.number
+      else => false
+    }
   }
 
   Version { major, minor, patch, .. } = version
@@ -108,6 +119,13 @@ pub fn values_of(target: Target, version: Version) -> Values {
 pub proof fn build_never_changes_a_stamp(target: Target, version: Version, build: Text) {
   claim if translate(target, version) returns stamp {
     translate(target, Version { ..version, build }) == stamp
+  }
+}
+
+// A team that has shipped a prerelease is never left unable to stamp its final release.
+pub proof fn stamped_prerelease_has_a_stamped_final(target: Target, version: Version) {
+  claim if translate(target, version) succeeds {
+    translate(target, version.final_release()) succeeds
   }
 }
 

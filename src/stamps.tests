@@ -38,6 +38,11 @@ test "a prerelease's stamp is below its final release's" (template: Template, sm
   expect is_below == not version.is_final()
 }
 
+test "a stage field with no ranked stages takes only final releases" {
+  expect stamp(`{major:1d}{stage:1d} final=9`, "4.0.0") == "49"
+  expect stamp(`{major:1d}{stage:1d} final=9`, "4.0.0-rc") fails Refusal.no_prereleases
+}
+
 test "a stamp has to have its target's count of whole numbers" {
   target = samples.target(`{major:1d}.{minor:1d}`)
   expect parse(target, "04.200") == Stamp { numbers: [4, 200] }

@@ -1,4 +1,6 @@
 // A target is an installer or a store, with the form of stamp that it accepts.
+part proofs/targets
+
 import ./fields { Field, Source }
 import ./versions { Natural }
 
@@ -20,6 +22,27 @@ pub type Target {
   }
   claim every _, rank in @stage_ranks { rank < @final_rank }
   claim @stage_ranks.is_empty() or has_leading_stage(@layout)
+  claim has_no_repeats(@layout)
+  claim every group in @layout {
+    every field in group {
+      if field.source == :stage { @final_rank <= field.limit }
+    }
+  }
+
+// True if no two fields get their value from the same part of a version.
+pub spec fn has_no_repeats(layout: [List<Field>]) -> Bool {
+  every i, group in layout {
+    every j, other_group in layout {
+      every at, field in group {
+        every other_at, other in other_group {
+          if field.source == other.source and field.source is not :fixed(_) {
+            i == j and at == other_at
+          }
+        }
+      }
+    }
+  }
+}
 
 // True if there's a stage field, with no number field before it.
 pub spec fn has_leading_stage(layout: [List<Field>]) -> Bool {
@@ -74,6 +97,7 @@ pub fn Target.new(
     if all_fields.count(field => field.source == source) > 1 { fail Flaw.repeated_field(source) }
   }
 
+  proof counted_once_is_not_repeated(layout)
   for group in layout {
     largest = fields.largest_number(group) else fail Flaw.too_wide
     if max is some(allowed) and largest > allowed { fail Flaw.above_max(largest, allowed) }
