@@ -10,9 +10,57 @@ pub table Refusal  | message: Str {
   huge_number      | "the number can't go any higher"
 }
 
+// True if there's a later version that this step asks for.
+spec fn can_bump(version: Version, step: Step, stage: StageName?) -> Bool {
+  match step {
+    :major => version.major < Int.max_value()
+    :minor => version.minor < Int.max_value()
+    :patch => version.patch < Int.max_value()
+    :final => version.prerelease.size > 0 and stage is none
+    :pre => version.prerelease.size > 0 and can_advance(version.prerelease, stage)
+  }
+}
+
+spec fn can_advance(current: [Identifier], stage: StageName?) -> Bool {
+  if stage is some(name) and name != current[0].word { return current[0].word < name }
+  current[current.size - 1].number < Int.max_value()
+}
+
+spec fn is_next(next: Version, version: Version, step: Step, stage: StageName?) -> Bool {
+  Version { major, minor, patch, .. } = version
+  match step {
+    :major => has_numbers(next, major + 1, 0, 0) and starts(next.prerelease, stage)
+    :minor => has_numbers(next, major, minor + 1, 0) and starts(next.prerelease, stage)
+    :patch => has_numbers(next, major, minor, patch + 1) and starts(next.prerelease, stage)
+    :final => has_numbers(next, major, minor, patch) and next.prerelease.size == 0
+    :pre =>
+      has_numbers(next, major, minor, patch) and follows(next.prerelease, version.prerelease, stage)
+  }
+}
+
+spec fn has_numbers(version: Version, major: Int, minor: Int, patch: Int) -> Bool {
+  version.major == major and version.minor == minor and version.patch == patch
+}
+
+// True if this is the stage's first prerelease, or with no stage, a final release.
+spec fn starts(prerelease: [Identifier], stage: StageName?) -> Bool {
+  name = stage else return prerelease.size == 0
+  prerelease is [first, count] and first.word == name and count.number == 1
+}
+
+// A new stage starts again. Otherwise a number at the end goes up by one, or a 1 is added.
+spec fn follows(next: [Identifier], current: [Identifier], stage: StageName?) -> Bool {
+  last = current.last() else return false
+  if stage is some(name) and name != current[0].word { return starts(next, stage) }
+  kept = if last.word == "" { current.size - 1 } else { current.size }
+  next.size == kept + 1 and next[..kept] == current[..kept] and next[kept].number == last.number + 1
+}
+
 // With a stage, the result is a prerelease in that stage. Build metadata is dropped.
 pub fn bump(version: Version, step: Step, stage: StageName?) -> Version {
   claim if succeeds { version.is_before(result) and result.build == "" }
+  claim succeeds == can_bump(version, step, stage)
+  claim if succeeds { is_next(result, version, step, stage) }
 
   Version { major, minor, patch, .. } = version
   prerelease: List<Identifier> = if stage is some(name) { start_of(name) } else { [] }
@@ -29,7 +77,8 @@ pub fn bump(version: Version, step: Step, stage: StageName?) -> Version {
 
 fn next_prerelease(current: List<Identifier>, stage: StageName?) -> List<Identifier> {
   require not current.is_empty()
-  claim if succeeds { current < result }
+  claim if succeeds { current < result and follows(result, current, stage) }
+  claim succeeds == can_advance(current, stage)
 
   if stage is some(name) and name != current[0].word {
     if name < current[0].word { fail Refusal.earlier_stage }

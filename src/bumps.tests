@@ -17,6 +17,7 @@ test "a prerelease moves to its next number, a later stage or its final release"
   expect bumped("4.2.0-7", :pre) == "4.2.0-8"
   expect bumped("4.2.0-rc.1.fix", :pre) == "4.2.0-rc.1.fix.1"
   expect bumped("4.2.0-beta.5", :pre, "rc") == "4.2.0-rc.1"
+  expect bumped("4.2.0-7", :pre, "alpha") == "4.2.0-alpha.1"
   expect bumped("4.2.0-rc.3+b1", :final) == "4.2.0"
 }
 
@@ -26,4 +27,5 @@ test "a bump that can't go forward is refused" {
   expect bumped("4.2.0-rc.1", :pre, "beta") fails Refusal.earlier_stage
   expect bumped("4.2.0-rc.1", :final, "rc") fails Refusal.final_with_stage
   expect bumped("4.2.9223372036854775807", :patch) fails Refusal.huge_number
+  expect bumped("4.2.0-rc.9223372036854775807", :pre) fails Refusal.huge_number
 }
