@@ -27,6 +27,8 @@
 - A stamp is printed without leading zeros, and may be read with them.
 - A recorded stamp needs as many dotted numbers as its target's template, but needn't fit its fields.
 - A history line that can't be read, or that names an unknown target, stops the command.
+- An audit counts each line of the history, and pairs it with the others, even if it's a rebuild.
+  Rebuilds with different stamps aren't a fault in themselves.
 - An empty history is allowed, with a warning.
 - Conflicts among past releases don't block the approval of a stamp that's in order with them all.
   A refusal gives the first objection for each target.

@@ -1,4 +1,6 @@
 // Finds the releases in a history whose stamps are out of order.
+part proofs/audits
+
 import ./history { Release }
 import ./stamps { Refusal, Stamp }
 import ./targets { Target }
@@ -43,7 +45,47 @@ spec fn misses_none(conflicts: [Conflict], shipments: [Shipment], count: Int) ->
   }
 }
 
+spec fn has_no_repeats(conflicts: [Conflict]) -> Bool {
+  every j in 0..conflicts.size {
+    every i in 0..j { conflicts[i] != conflicts[j] }
+  }
+}
+
+spec fn shipments_in(releases: [Release], target: Target) -> List<Shipment> {
+  releases.filter_map(release => match release.standing(target) {
+    :shipped(stamp) => some(Shipment { version: release.version, stamp })
+    :not_shipped | :unknown(_) => none
+  })
+}
+
+spec fn unstamped_in(releases: [Release], target: Target) -> List<Unstamped> {
+  releases.filter_map(release => match release.standing(target) {
+    :unknown(refusal) => some(Unstamped { version: release.version, refusal })
+    :not_shipped | :shipped(_) => none
+  })
+}
+
+// True if every release that shipped has a known stamp, and a later version always has a higher
+// one.
+spec fn is_faultless(releases: [Release], target: Target) -> Bool {
+  every release in releases { release.standing(target) is not :unknown(_) }
+    and every a in releases {
+      every b in releases {
+        if a.standing(target) is :shipped(low)
+            and b.standing(target) is :shipped(high)
+            and a.version.is_before(b.version) {
+          low < high
+        }
+      }
+    }
+}
+
 pub fn audit(target: Target, releases: [Release]) -> Audit {
+  claim result.is_clean() == is_faultless(releases, target)
+
+  // No release is missed, made up or listed twice.
+  claim is_permutation(result.shipments, shipments_in(releases, target))
+  claim result.unstamped == unstamped_in(releases, target)
   claim every release in releases {
     if release.standing(target) is :shipped(stamp) {
       result.shipments.has(Shipment { version: release.version, stamp })
@@ -52,9 +94,13 @@ pub fn audit(target: Target, releases: [Release]) -> Audit {
 
   claim are_all_real(result.conflicts, result.shipments)
   claim misses_none(result.conflicts, result.shipments, result.shipments.size)
+  claim has_no_repeats(result.conflicts)
 
   var shipments = List<Shipment>(), unstamped = List<Unstamped>()
-  for release in releases {
+  for at, release in releases {
+    invariant shipments == shipments_in(releases[..at], target)
+    invariant unstamped == unstamped_in(releases[..at], target)
+
     match release.standing(target) {
       :shipped(stamp) => shipments.push(Shipment { version: release.version, stamp })
       :unknown(refusal) => unstamped.push(Unstamped { version: release.version, refusal })
@@ -62,16 +108,21 @@ pub fn audit(target: Target, releases: [Release]) -> Audit {
     }
   }
 
+  proof versions_can_be_sorted(shipments)
   shipments.sort_with((a, b) => a.version.is_before(b.version))
   conflicts = find_conflicts(shipments)
+  proof no_conflicts_means_in_order(conflicts, shipments)
+  proof faults_are_in_the_lists(releases, target, shipments)
   Audit { shipments, conflicts, unstamped }
 }
 
 // This is an insertion sort by stamp, of shipments that are in order of version. Each one passes
-// just those that it conflicts with, so a long history doesn't need every pair compared.
+// just those that it conflicts with, and rebuilds of its own version, so a long history doesn't
+// need every pair compared.
 fn find_conflicts(shipments: [Shipment]) -> List<Conflict> {
   proved require shipments.sorted((a, b) => a.version.is_before(b.version))
   claim are_all_real(result, shipments) and misses_none(result, shipments, shipments.size)
+  claim has_no_repeats(result)
 
   var conflicts = List<Conflict>(), by_stamp = List<Size>()
   for later, shipment in shipments {
@@ -83,6 +134,12 @@ fn find_conflicts(shipments: [Shipment]) -> List<Conflict> {
 
     invariant are_all_real(conflicts, shipments) and misses_none(conflicts, shipments, later)
 
+    invariant every j in 0..by_stamp.size {
+      every i in 0..j { by_stamp[i] != by_stamp[j] }
+    }
+
+    invariant has_no_repeats(conflicts) and every conflict in conflicts { conflict.later < later }
+
     var place = by_stamp.size
     while place > 0 and shipments[by_stamp[place - 1]].stamp >= shipment.stamp {
       invariant are_all_real(conflicts, shipments) and misses_none(conflicts, shipments, later)
@@ -90,6 +147,10 @@ fn find_conflicts(shipments: [Shipment]) -> List<Conflict> {
       invariant every i in place..by_stamp.size {
         if is_conflict(shipments, by_stamp[i], later) { is_listed(conflicts, by_stamp[i], later) }
       }
+
+      invariant has_no_repeats(conflicts)
+        and every conflict in conflicts { conflict.later <= later }
+      invariant every i in 0..place { not is_listed(conflicts, by_stamp[i], later) }
 
       place -= 1
       earlier = by_stamp[place]

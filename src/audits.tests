@@ -40,6 +40,16 @@ test "an audit finds what comparing every pair does" (
   expect reported.sorted() == expected.sorted()
 }
 
+test "each line of a history is audited by itself, even a rebuild" {
+  target = samples.target(samples.one_digit_each)
+  rebuilds = "1.0.0+a t=5\n1.0.0+b t=7\n"
+  expect audit(target, history.parse(rebuilds + "1.0.1 t=8", [target])).is_clean()
+  for (stamp, count) in [(7, 1), (6, 1), (5, 2), (4, 2)] {
+    expect audit(target, history.parse(rebuilds + "1.0.1 t={stamp}", [target])).conflicts.size
+      == count
+  }
+}
+
 test "a new version is approved exactly when the audit would stay clean" (
   template: Template,
   smalls: List<SmallVersion>,

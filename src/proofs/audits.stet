@@ -1,0 +1,49 @@
+// Carries what an audit says of its own lists over to the history that they came from.
+part of audits
+
+spec fn are_in_order(shipments: [Shipment]) -> Bool {
+  every a in shipments {
+    every b in shipments {
+      if a.version.is_before(b.version) { a.stamp < b.stamp }
+    }
+  }
+}
+
+proof fn no_conflicts_means_in_order(conflicts: [Conflict], shipments: [Shipment]) {
+  require are_all_real(conflicts, shipments), misses_none(conflicts, shipments, shipments.size)
+
+  claim (conflicts.size == 0) == are_in_order(shipments)
+
+  if conflicts.size == 0 {
+    prove every i in 0..shipments.size {
+      every j in 0..shipments.size { not is_conflict(shipments, i, j) }
+    }
+  } else {
+    prove is_conflict(shipments, conflicts[0].earlier, conflicts[0].later)
+  }
+}
+
+proof fn faults_are_in_the_lists(releases: [Release], target: Target, shipments: [Shipment]) {
+  require is_permutation(shipments, shipments_in(releases, target))
+
+  claim is_faultless(releases, target)
+    == (unstamped_in(releases, target).size == 0 and are_in_order(shipments))
+
+  prove (unstamped_in(releases, target).size == 0)
+    == every release in releases { release.standing(target) is not :unknown(_) }
+  prove every release in releases {
+    if release.standing(target) is :shipped(stamp) {
+      shipments.has(Shipment { version: release.version, stamp })
+    }
+  }
+
+  prove every shipment in shipments {
+    any release in releases {
+      release.version == shipment.version and release.standing(target) == :shipped(shipment.stamp)
+    }
+  }
+}
+
+proof fn versions_can_be_sorted(shipments: [Shipment]) {
+  claim is_strict_weak_order(shipments, (a, b) => a.version.is_before(b.version))
+}
