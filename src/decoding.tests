@@ -1,9 +1,12 @@
 import ./samples { SmallVersion, Template, one_digit_each }
-import ./versions
 
 fn decoded(template: Str, stamp: Str) -> Text {
   target = samples.target(template)
-  decode(target, stamps.parse(target, stamp)).join(" ")
+  spelled(target, stamps.parse(target, stamp)).join(" ")
+}
+
+fn spelled(target: Target, stamp: Stamp) -> List<Text> {
+  decode(target, stamp).map(pattern => "{pattern}")
 }
 
 test "a stamp decodes to each version that has it" {
@@ -30,7 +33,7 @@ test "decoding gives back the version" (template: Template, small: SmallVersion)
     expected = "{small.major}.{small.minor}.x{stage}"
   }
 
-  expect decode(target, stamps.translate(target, small.version())).has(expected)
+  expect spelled(target, stamps.translate(target, small.version())).has(expected)
 }
 
 test "over all of a small target's stamps, each version is decoded once, from its own stamp" {
@@ -41,7 +44,7 @@ test "over all of a small target's stamps, each version is decoded once, from it
   for first in 0..20 {
     for second in 0..40 {
       stamp = Stamp { numbers: [first, second] }
-      for version in decode(target, stamp) {
+      for version in spelled(target, stamp) {
         expect stamps.translate(target, versions.parse(version)) == stamp
         count += 1
       }

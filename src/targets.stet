@@ -2,16 +2,16 @@
 part proofs/targets
 
 import ./fields { Field, Source }
-import ./versions { Natural }
+import ./versions { Natural, StageName }
 
-pub data Ranks { stages: Map<Text, Natural> = Map(), final: Natural? = none }
+pub data Ranks { stages: Map<StageName, Natural> = Map(), final: Natural? = none }
 
 pub type Target {
   pub readonly name: Text,
   // The fields of each of the stamp's dotted numbers, most significant first.
   pub readonly layout: List<List<Field>>,
   // With no stage field, there are no stage ranks, and the final rank is unused.
-  pub readonly stage_ranks: Map<Text, Natural> = Map(),
+  pub readonly stage_ranks: Map<StageName, Natural> = Map(),
   pub readonly final_rank: Natural = 0,
   // The largest number that the platform accepts.
   pub readonly max: Int?,

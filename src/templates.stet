@@ -32,8 +32,10 @@ fn parse_target(name: Str, words: [Str]) -> Target {
     match key {
       "max" => max = value
       "final" => ranks.final = value
-      _ if StageName.of(key) is none => fail bad_entry("'{key}' can't be a stage's name")
-      else => ranks.stages[key] = value
+      else => {
+        stage = StageName.of(key) else fail bad_entry("'{key}' can't be a stage's name")
+        ranks.stages[stage] = value
+      }
     }
   }
 
