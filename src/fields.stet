@@ -99,12 +99,32 @@ pub fn unpack(fields: [Field], packed: Int) -> List<Int>? {
     }
   }
 
+  // What comes back fits, and packs to the same number.
+  claim if result is some(found) {
+    found.size == fields.size and every i in 0..fields.size { 0 <= found[i] <= fields[i].limit }
+  }
+
+  claim every original: Values {
+    if result is some(found)
+        and every i in 0..fields.size { found[i] == original.get(fields[i].source) } {
+      packed == number_of(fields, original)
+    }
+  }
+
   var values = List.filled(fields.size, 0), rest = packed
   for at, field in reverse fields {
     invariant every original: Values {
       if all_fit(fields, original) and packed == number_of(fields, original) {
         rest == number_of(fields[..at], original)
           and every i in at..fields.size { values[i] == original.get(fields[i].source) }
+      }
+    }
+
+    invariant every i in at..fields.size { 0 <= values[i] <= fields[i].limit }
+    invariant every original: Values {
+      if rest == number_of(fields[..at], original)
+          and every i in at..fields.size { values[i] == original.get(fields[i].source) } {
+        packed == number_of(fields, original)
       }
     }
 

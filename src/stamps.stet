@@ -48,7 +48,7 @@ pub Refusal is Shown {
 }
 
 // True if the stamp is these values, each within its field's limit.
-spec fn encodes(stamp: Stamp, target: Target, values: Values) -> Bool {
+pub spec fn encodes(stamp: Stamp, target: Target, values: Values) -> Bool {
   stamp.numbers.size == target.layout.size and every i in 0..target.layout.size {
     fields.all_fit(target.layout[i], values)
       and stamp.numbers[i] == fields.number_of(target.layout[i], values)

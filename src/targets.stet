@@ -21,7 +21,8 @@ pub type Target {
     every group in @layout { fields.ceiling_of(group) <= allowed }
   }
   claim every _, rank in @stage_ranks { rank < @final_rank }
-  claim @stage_ranks.is_empty() or has_leading_stage(@layout)
+  claim has_leading_stage(@layout)
+    or (@stage_ranks.is_empty() and not @layout.any(group => group.any(is_about_prerelease)))
   claim has_no_repeats(@layout)
   claim every group in @layout {
     every field in group {
