@@ -1,20 +1,6 @@
 import ./approval
 import ./samples { SmallVersion, Template }
 
-// A small version's place in the proper order, worked out without the code's comparison.
-fn position(small: SmallVersion) -> (Int, Int, Int, Int) {
-  step = match small.suffix {
-    :alpha => 0
-    :dev => 1
-    :bare => 2
-    :zero => 3
-    :rc => 4
-    :final | :rebuilt => 5
-  }
-
-  (small.major, small.minor, small.patch, step)
-}
-
 test "an audit finds what comparing every pair does" (
   template: Template,
   smalls: List<SmallVersion>,
@@ -25,7 +11,7 @@ test "an audit finds what comparing every pair does" (
   var expected = List<Text>()
   for i, a in releases {
     for j, b in releases {
-      if position(smalls[i]) < position(smalls[j]) and numbers[i] >= numbers[j] {
+      if smalls[i].position() < smalls[j].position() and numbers[i] >= numbers[j] {
         expected.push("{a.version} {b.version} {numbers[i] == numbers[j]}")
       }
     }
@@ -66,10 +52,10 @@ test "a new version is approved exactly when the audit would stay clean" (
     }
 
     stays_clean = audit(target, releases + [release]).is_clean()
-    expect is_approved == (stays_clean and not taken.has(position(small)))
+    expect is_approved == (stays_clean and not taken.has(small.position()))
     if is_approved {
       releases.push(release)
-      taken.add(position(small))
+      taken.add(small.position())
     }
   }
 }

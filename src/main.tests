@@ -1,5 +1,7 @@
 // These tests run the real main on a simulated machine.
 import server/scenarios { CommandResult, run_command, write_file }
+import ./model { World, dotted, target_names }
+import ./samples { SmallVersion }
 
 const example_targets: [u8] = embed "../examples/targets.txt"
 const example_history: [u8] = embed "../examples/history.txt"
@@ -162,5 +164,66 @@ test "audit passes a sound history, and fails one with a release that has no sta
     expect overflowed.exit_code == 1
     expect overflowed.stdout.contains("100  over by 1  1.100.0")
     expect overflowed.stdout.contains("refused: 1.100.0, as minor 100 is above its field's limit")
+  })
+}
+
+fn in_world(world: World, scene: fn()) {
+  scenarios.run(main, autostart: false, () => {
+    write_file("targets", world.targets_file())
+    write_file("history", world.history_file())
+    scene()
+  })
+}
+
+// Runs a command for both of a world's targets and for each alone. A stamp is none if it's refused.
+fn expect_stamps(command: Str, expected: [List<Int>?]) {
+  var all = ""
+  for at, name in target_names {
+    alone = run_command("{command} -t targets --only {name}")
+    if expected[at] is some(stamp) {
+      expect (alone.exit_code, alone.stdout) == (0, "{dotted(stamp)}\n")
+      all += "{name}={dotted(stamp)}\n"
+    } else {
+      expect (alone.exit_code, alone.stdout) == (1, "") and alone.stderr.contains("stamp: {name}: ")
+    }
+  }
+
+  together = run_command("{command} -t targets")
+  if expected.any(stamp => stamp is none) {
+    expect (together.exit_code, together.stdout) == (1, "")
+  } else {
+    expect (together.exit_code, together.stdout) == (0, all)
+  }
+}
+
+test "translate and approve agree with the model" (world: World, new: SmallVersion) with scenarios {
+  in_world(world, () => {
+    expect_stamps("translate {new.written()}", world.targets.map(target => target.stamp(new)))
+    approved = [0, 1].map(at => world.approved_stamp(at, new))
+    expect_stamps("approve {new.written()} history", approved)
+  })
+}
+
+test "audit agrees with the model" (world: World) with scenarios {
+  in_world(world, () => {
+    audited = run_command("audit history -t targets")
+    expect audited.exit_code == if [0, 1].all(at => world.faults(at).is_empty()) { 0 } else { 1 }
+
+    sections = audited.stdout.split_text("\n\n").list()
+    expect sections.size == 2
+    for at, section in sections {
+      faults = world.faults(at)
+      counts = [
+        world.shipped_to(at).size.with_noun("release", "releases"),
+        faults.count(fault => fault.starts_with("collision")).with_noun("collision", "collisions"),
+        faults
+          .count(fault => fault.starts_with("reversed"))
+          .with_noun("reversed pair", "reversed pairs"),
+        "{faults.count(fault => fault.starts_with("refused"))} refused",
+      ]
+      rows = section.cut_text("  field").0.lines()
+      expect rows[0] == "{target_names[at]}: {counts.join(", ")}"
+      expect rows[1..].map(row => "{row.trim().cut_text(", as ").0}").sorted() == faults
+    }
   })
 }

@@ -34,6 +34,20 @@ pub type Bit = Int where 0 <= it <= 1
 // A version that fits every Template. There are few, so generated ones are often close or equal.
 pub data SmallVersion { major: Bit, minor: Bit, patch: Bit, suffix: Suffix }
 
-pub fn SmallVersion.version(self) -> Version {
-  versions.parse("{@major}.{@minor}.{@patch}{@suffix.text}")
+pub fn SmallVersion.written(self) -> Text { "{@major}.{@minor}.{@patch}{@suffix.text}" }
+
+pub fn SmallVersion.version(self) -> Version { versions.parse(@written()) }
+
+// A small version's place in the proper order, worked out without the code's comparison.
+pub fn SmallVersion.position(self) -> (Int, Int, Int, Int) {
+  step = match @suffix {
+    :alpha => 0
+    :dev => 1
+    :bare => 2
+    :zero => 3
+    :rc => 4
+    :final | :rebuilt => 5
+  }
+
+  (@major, @minor, @patch, step)
 }

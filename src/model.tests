@@ -1,0 +1,168 @@
+// A plain model of targets and histories, written from README.md. It writes the files that the
+// command reads, and works out the answers with none of the command's code.
+import ./samples { SmallVersion }
+
+pub table Width | text: Str | size: Int {
+  digit         | "1d"      | 10
+  two_bits      | "2b"      | 4
+  range         | "0..2"    | 3
+  bit           | "1b"      | 2
+  only_zero     | "0..0"    | 1
+}
+
+pub type Part = major | minor | patch | stage | number | seven
+pub type Small = Int where 0 <= it <= 3
+
+// How a template has one Part. Those with the same place stay in their usual order.
+pub data Slot { place: Small, width: Width, follows_dot: Bool, is_kept: Bool }
+
+pub data Target { slots: [Slot; 6], ranks: [Small; 3] }
+
+const stages: List<Text> = ["alpha", "dev", "rc"]
+
+fn Target.slot(self, part: Part) -> Slot { @slots[Int(part)] }
+
+// A template needs a field, and can't have a number before its stage.
+fn Target.parts(self) -> List<Part> {
+  var parts = List<Part>()
+  for part in Part.all.sorted_by(each => @slot(each).place) {
+    is_kept = @slot(part).is_kept or @slot(part).place == 0
+    if is_kept and (part != :number or parts.has(:stage)) { parts.push(part) }
+  }
+
+  if parts.is_empty() { [:major] } else { parts }
+}
+
+fn Target.final_rank(self) -> Int { min(@slot(:stage).width.size - 1, 3) }
+
+fn Target.rank(self, stage: Str) -> Int? {
+  rank = @ranks[try stages.find_where(name => name == stage)]
+  if @parts().has(:stage) and rank < @final_rank() { rank } else { none }
+}
+
+pub fn Target.line(self, name: Str) -> Text {
+  var line = "{name} "
+  for at, part in @parts() {
+    if at > 0 and @slot(part).follows_dot { line += "." }
+    line += if part == :seven { "07" } else { "\{{part}:{@slot(part).width.text}}" }
+  }
+
+  if @parts().has(:stage) { line += " final={@final_rank()}" }
+  for stage in stages {
+    if @rank(stage) is some(rank) { line += " {stage}={rank}" }
+  }
+
+  line + "\n"
+}
+
+// Returns none if the target refuses the version.
+pub fn Target.stamp(self, version: SmallVersion) -> List<Int>? {
+  (rank, number) = match version.suffix {
+    :final | :rebuilt => (@final_rank(), 0)
+    :alpha => (try @rank("alpha"), 1)
+    :dev => (try @rank("dev"), 1)
+    :bare | :zero => (try @rank("rc"), 0)
+    :rc => (try @rank("rc"), 2)
+  }
+
+  values: List<Int> = [version.major, version.minor, version.patch, rank, number, 7]
+  var numbers = List<Int>()
+  for part in @parts() {
+    size = if part == :seven { 100 } else { @slot(part).width.size }
+    if values[Int(part)] >= size { return none }
+    so_far = if @slot(part).follows_dot { 0 } else { numbers.pop() else 0 }
+    numbers.push(so_far * size + values[Int(part)])
+  }
+
+  numbers
+}
+
+pub fn dotted(numbers: [Int]) -> Text { numbers.map(number => "{number}").join(".") }
+
+// What a line of the history says about one target. A stamp that's made by hand has the same value
+// in each of its numbers.
+pub type Record = nothing | skipped | by_hand(Small)
+
+pub data Line { version: SmallVersion, records: [Record; 2] }
+
+pub data World { targets: [Target; 2], lines: List<Line> } where lines.size <= 8
+
+// A release that shipped to a target. Its stamp is none if it's unknown.
+pub data Shipped { version: SmallVersion, stamp: List<Int>? }
+
+pub const target_names: List<Text> = ["first", "second"]
+
+fn Target.stamp_by_hand(self, value: Int) -> List<Int> {
+  List.filled(1 + @parts()[1..].count(part => @slot(part).follows_dot), value)
+}
+
+pub fn World.targets_file(self) -> Text {
+  @targets[0].line(target_names[0]) + @targets[1].line(target_names[1])
+}
+
+pub fn World.history_file(self) -> Text {
+  var text = ""
+  for line in @lines {
+    text += line.version.written()
+    for at, name in target_names {
+      text += match line.records[at] {
+        :nothing => ""
+        :skipped => " {name}=-"
+        :by_hand(value) => " {name}={dotted(@targets[at].stamp_by_hand(value))}"
+      }
+    }
+
+    text += "\n"
+  }
+
+  text
+}
+
+pub fn World.shipped_to(self, at: Int) -> List<Shipped> {
+  @lines.filter_map(line => match line.records[at] {
+    :nothing => some(Shipped { version: line.version, stamp: @targets[at].stamp(line.version) })
+    :skipped => none
+    :by_hand(value) =>
+      some(Shipped { version: line.version, stamp: @targets[at].stamp_by_hand(value) })
+  })
+}
+
+pub fn World.approved_stamp(self, at: Int, version: SmallVersion) -> List<Int>? {
+  stamp = try @targets[at].stamp(version)
+  for past in @shipped_to(at) {
+    shipped = try past.stamp
+    is_above = past.version.position() < version.position() and shipped < stamp
+    is_below = past.version.position() > version.position() and shipped > stamp
+    if not is_above and not is_below { return none }
+  }
+
+  stamp
+}
+
+// The lines that an audit prints for its faults, sorted, and without the reasons for refusals.
+pub fn World.faults(self, at: Int) -> List<Text> {
+  var faults = List<Text>()
+  for a in @shipped_to(at) {
+    low = a.stamp else {
+      faults.push("refused: {a.version.written()}")
+      continue
+    }
+
+    for b in @shipped_to(at) {
+      high = b.stamp else continue
+      if a.version.position() >= b.version.position() { continue }
+      (earlier, later) = (a.version.written(), b.version.written())
+      if low == high {
+        faults.push("collision: {earlier} and {later} are both {dotted(low)}")
+      }
+
+      if low > high {
+        faults.push(
+          "reversed: {earlier} is before {later}, but {dotted(low)} is above {dotted(high)}"
+        )
+      }
+    }
+  }
+
+  faults.sorted()
+}
