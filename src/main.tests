@@ -80,6 +80,8 @@ test "translate prints every target's stamp, or none" with scenarios {
     expect run_command("translate 4.100.0 -t targets --only windows") == printed("4.100.0.9000")
     expect run_command("translate 4.100.0 -t targets")
       == refused(["android: minor 100 is above its field's limit of 99"])
+    expect run_command("translate 4.2.0-rc.1.2 -t targets --only android")
+      == refused(["android: a prerelease has to be a stage with at most one number, as in rc.3"])
   })
 }
 
@@ -104,6 +106,13 @@ test "decode prints the versions that have a stamp" with scenarios {
     expect run_command("decode windows 4.2.0 -t targets") == unusable(
       "'4.2.0' isn't a stamp for windows, which takes 4 dotted whole numbers below 2^63"
     )
+  })
+}
+
+test "decode prints every stage that shares a rank" with scenarios {
+  with_tool(() => {
+    write_file("shared", `t {major:1d}{stage:1d} a=1 b=1 c=2 final=3`)
+    expect run_command("decode t 41 -t shared") == printed("4.x.x-a\n4.x.x-a.x\n4.x.x-b\n4.x.x-b.x")
   })
 }
 
