@@ -154,6 +154,14 @@ fn decode(name: Str, text: Str, options: DecodeOptions) -> Outcome {
 }
 
 fn approve(text: Str, file: cli.FileOrDash, options: TargetOptions) -> Outcome {
+  // Each target is asked about the whole history, and nothing is printed if one objects.
+  claim if approval.approve failed _ { io.write_stdout never called }
+  claim before approval.approve(_, _, past) {
+    last read_history returned all and identical(all, past)
+  }
+
+  claim if succeeds { (result == :done) == (approval.approve never failed) }
+
   version = versions.parse(text)
   known = read_targets(options.targets)
   chosen = choose(known, options.only)
@@ -163,6 +171,10 @@ fn approve(text: Str, file: cli.FileOrDash, options: TargetOptions) -> Outcome {
 }
 
 fn audit(file: cli.FileOrDash, options: TargetOptions) -> Outcome {
+  claim if succeeds {
+    (result == :done) == every audits.audit returned found { found.is_clean() }
+  }
+
   known = read_targets(options.targets)
   chosen = choose(known, options.only)
   releases = read_history(file, known)
