@@ -77,7 +77,10 @@ pub fn translate(target: Target, version: Version) -> Stamp {
       and every group in target.layout { fields.all_fit(group, values_of(target, version)) })
 
   values = values_of(target, version)
-  for group in target.layout {
+  for at, group in target.layout {
+    // Without this, the search for a proof only just succeeds.
+    invariant every i in 0..at { fields.all_fit(target.layout[i], values) }
+
     for field in group {
       if not field.fits(values) { fail Refusal.too_large(field, values.get(field.source)) }
     }
