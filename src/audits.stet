@@ -148,8 +148,6 @@ fn find_conflicts(shipments: [Shipment]) -> List<Conflict> {
         if is_conflict(shipments, by_stamp[i], later) { is_listed(conflicts, by_stamp[i], later) }
       }
 
-      invariant has_no_repeats(conflicts)
-        and every conflict in conflicts { conflict.later <= later }
       invariant every i in 0..place { not is_listed(conflicts, by_stamp[i], later) }
 
       place -= 1

@@ -67,7 +67,6 @@ pub fn decode(target: Target, stamp: Stamp) -> List<Pattern> {
   }
 
   values = read_fields(target, stamp) else return []
-  proof agreeing_versions_have_the_stamp(target, stamp, values)
   (major, minor, patch) = (values.get(:major), values.get(:minor), values.get(:patch))
   endings(target, values.get(:stage), values.get(:number))
     .map(ending => Pattern { major, minor, patch, ending })

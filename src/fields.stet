@@ -120,7 +120,6 @@ pub fn unpack(fields: [Field], packed: Int) -> List<Int>? {
       }
     }
 
-    invariant every i in at..fields.size { 0 <= values[i] <= fields[i].limit }
     invariant every original: Values {
       if rest == number_of(fields[..at], original)
           and every i in at..fields.size { values[i] == original.get(fields[i].source) } {

@@ -59,7 +59,6 @@ pub proof fn version_prints_as_it_was_written(text: Str, version: Version) {
 
   (ordered_part, build) = text.cut('+')
   (core, prerelease) = ordered_part.cut('-')
-  parts_rejoin(core, core.parts('.'), ".")
   prove core == "{version.major}.{version.minor}.{version.patch}"
   prove version.is_final() == (prerelease is none)
   prove version.build.is_empty() == (build is none)

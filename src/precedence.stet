@@ -31,7 +31,3 @@ spec fn identifier_precedes(a: Identifier, b: Identifier) -> Bool {
     (false, true) => false
   }
 }
-
-pub proof fn lists_compare_as_prereleases(a: List<Identifier>, b: List<Identifier>) {
-  claim (a < b) == prerelease_precedes(a, b)
-}

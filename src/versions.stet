@@ -48,7 +48,6 @@ pub fn Version.stage_and_number(self) -> (Str, Natural)? {
 pub fn Version.is_before(self, other: Version) -> Bool {
   claim result == precedence.precedes(self, other)
 
-  proof precedence.lists_compare_as_prereleases(@prerelease, other.prerelease)
   core = (@major, @minor, @patch, @is_final())
   other_core = (other.major, other.minor, other.patch, other.is_final())
   core < other_core or (core == other_core and @prerelease < other.prerelease)

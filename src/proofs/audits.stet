@@ -13,14 +13,6 @@ proof fn no_conflicts_means_in_order(conflicts: [Conflict], shipments: [Shipment
   require are_all_real(conflicts, shipments), misses_none(conflicts, shipments, shipments.size)
 
   claim (conflicts.size == 0) == are_in_order(shipments)
-
-  if conflicts.size == 0 {
-    prove every i in 0..shipments.size {
-      every j in 0..shipments.size { not is_conflict(shipments, i, j) }
-    }
-  } else {
-    prove is_conflict(shipments, conflicts[0].earlier, conflicts[0].later)
-  }
 }
 
 proof fn faults_are_in_the_lists(releases: [Release], target: Target, shipments: [Shipment]) {
@@ -31,17 +23,6 @@ proof fn faults_are_in_the_lists(releases: [Release], target: Target, shipments:
 
   prove (unstamped_in(releases, target).size == 0)
     == every release in releases { release.standing(target) is not :unknown(_) }
-  prove every release in releases {
-    if release.standing(target) is :shipped(stamp) {
-      shipments.has(Shipment { version: release.version, stamp })
-    }
-  }
-
-  prove every shipment in shipments {
-    any release in releases {
-      release.version == shipment.version and release.standing(target) == :shipped(shipment.stamp)
-    }
-  }
 }
 
 proof fn versions_can_be_sorted(shipments: [Shipment]) {

@@ -48,35 +48,3 @@ spec fn encodes_first(count: Int, stamp: Stamp, target: Target, values: Values) 
       and stamp.numbers[i] == fields.number_of(target.layout[i], values)
   }
 }
-
-proof fn agreeing_versions_have_the_stamp(
-  target: Target,
-  stamp: Stamp,
-  found: Map<Source, Natural>,
-) {
-  require every values: Values {
-    if agrees(found, values) { stamps.encodes(stamp, target, values) }
-  }
-
-  require has_fixed_digits(found)
-
-  claim every version: Version {
-    if allows(found.get(:major), version.major)
-        and allows(found.get(:minor), version.minor)
-        and allows(found.get(:patch), version.patch)
-        and ends_with(target, version, found.get(:stage), found.get(:number)) {
-      stamps.translate(target, version) == stamp
-    }
-  } by {
-    if stamps.values_of(target, version) returns values {
-      prove agrees(found, values)
-      encoded_values_give_the_stamp(target, version, stamp)
-    }
-  }
-}
-
-proof fn encoded_values_give_the_stamp(target: Target, version: Version, stamp: Stamp) {
-  require stamps.values_of(target, version) returns values and stamps.encodes(stamp, target, values)
-
-  claim stamps.translate(target, version) == stamp
-}

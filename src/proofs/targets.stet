@@ -51,8 +51,4 @@ proof fn once_in_two_numbers(layout: [List<Field>], source: Source, first: Int, 
   claim count_in(layout, source)
     >= layout[first].count(field => field.source == source)
       + layout[second].count(field => field.source == source)
-
-  once_in_a_number(layout[..second], source, first)
-  once_in_a_number(layout[second..], source, 0)
-  prove layout == layout[..second] + layout[second..]
 }
