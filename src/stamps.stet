@@ -99,10 +99,10 @@ pub fn values_of(target: Target, version: Version) -> Values {
   claim succeeds == can_express(target, version)
   claim if succeeds {
     match version.prerelease {
-      [] => result.stage == target.final_rank and result.number == 0
-      [word] => target.stage_ranks.get(word.word) == result.stage and result.number == 0
-      [word, count] =>
-        target.stage_ranks.get(word.word) == result.stage and result.number == count.number
+      [] => result.get(:stage) == target.final_rank and result.get(:number) == 0
+      [word] => target.stage_ranks.get(word.word) == result.get(:stage) and result.get(:number) == 0
+      [word, count] => target.stage_ranks.get(word.word) == result.get(:stage)
+        and result.get(:number) == count.number
       else => false
     }
   }
