@@ -62,16 +62,46 @@ line records another, as in `3.9.0 android=390`. `windows=-` says that it never 
 Record the stamps that `approve` prints, and a later change of template is checked against them.
 
 ## What's proved, and what's tested
-These are proved for every input, of the functions behind the commands:
-- A prerelease sorts before its final release, and a template always gives it the lower stamp.
-- Build metadata changes neither a version's order nor its stamp.
-- A value that's too large for its field is refused, and values that fit can be unpacked unchanged.
-- A stamp is approved exactly when every release that shipped to the target has a known, different
-  stamp, on the same side of it as its version is.
-- An audit finds every pair of known stamps that tie or are reversed against their versions' order,
-  and no other pair.
-- A bump that isn't refused gives a later version.
+These are proved for every input, of the functions behind the commands. They cover the calls that
+return, and translating is also proved never to crash or overflow.
 
-The rest is only tested: that the order of versions is the standard's, reading versions and files,
-which prereleases a target accepts, `max=`, which version a bump gives, turning unpacked values into
-versions, telling collisions from reversed pairs, measuring room, and all output and exit codes.
+**Versions**
+- A version is accepted exactly when it's in the grammar of Semantic Versioning 2.0.0, apart from a
+  leading `v` and the limit of 2^63. It's read and printed as it was written, without the `v`.
+- Versions sort as that standard says. So a prerelease sorts before its final release, and two
+  versions tie only if nothing but their build metadata differs.
+- A bump gives the next version for its step, which is always later. It's refused only for `pre` or
+  `final` of a final release, an earlier stage, `final` with a stage, or a number that can't grow.
+
+**Stamps**
+- A version gets a stamp exactly when its values fit their fields, and it's final or is a ranked
+  stage with at most one number. No value is cut short or carried into another.
+- No number in a translated stamp is above the target's `max=`. A history's recorded stamps aren't
+  held to it.
+- If a prerelease gets a stamp, its final release gets a higher one.
+- Build metadata never changes a stamp.
+- Decoding finds every version that the template gives the stamp, and no other, whatever number
+  stands for an `x`.
+
+**Histories**
+- A stamp is approved exactly when every release that shipped to the target has a known, different
+  stamp, on the same side of it as its version is. `approve` passes each target the whole history,
+  and prints no stamp if one objects.
+- An audit finds every pair of releases whose stamps tie or are reversed against their versions'
+  order, each once, and no other pair. It lists just the shipped releases that have no stamp.
+- An audit passes exactly when it has neither kind of fault, and `audit` passes only if the audit
+  of each target that it ran did.
+
+The proofs start from targets and histories that have been read, and stop before a report is
+written. The standard is as src/grammar.stet and src/precedence.stet state it, and the tests try
+its own examples of order.
+
+The rest is only tested:
+- Reading the targets and the history, including each width, rank and `max=`, and that a sound
+  template is accepted.
+- Choosing the targets, reading a stamp, and spelling stamps and decoded versions.
+- Telling collisions from reversed pairs, the reason that's given for a refusal, and measuring room.
+- The text that's printed, and the exit codes.
+
+`translate`, `approve` and `audit` are also compared with a plain model, src/model.tests, on
+generated templates and histories. test/large.sh runs a history of 300,000 releases.
