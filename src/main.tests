@@ -138,6 +138,13 @@ test "approve stops at a damaged history, and warns of an empty one" with scenar
   })
 }
 
+test "a comment doesn't hide the releases after a carriage return" with scenarios {
+  with_tool(() => {
+    expect run_command("approve 2.0.0 - -t targets --only android", input: "1.0.0 # first\r2.0.0\r")
+      == refused(["android: 2.0.0 has already shipped, as 20000900"])
+  })
+}
+
 test "audit reports collisions, reversed pairs and room" with scenarios {
   report = """
     windows: 7 releases, 1 collision, 0 reversed pairs, 0 refused
