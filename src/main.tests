@@ -127,6 +127,18 @@ test "approve prints the stamps only if every target's keeps its order" with sce
   })
 }
 
+test "an option that's given twice is refused, so that no target is passed over" with scenarios {
+  with_tool(() => {
+    past = "4.1.0 android=40101950"
+    expect run_command("approve 4.1.1 - -t targets --only android --only windows", input: past)
+      == unusable("--only was given twice (see --help)")
+
+    write_file("more", `store {major:3d}`)
+    expect run_command("translate 210.0.0 --targets targets --targets more")
+      == unusable("--targets was given twice (see --help)")
+  })
+}
+
 test "approve stops at a damaged history, and warns of an empty one" with scenarios {
   with_tool(() => {
     expect run_command("approve 1.0.0 - -t targets", input: "0.9.0\nnightly")
