@@ -26,6 +26,7 @@
   build metadata, starts a new stage at 1, and refuses to go back to an earlier stage.
 - A stamp is printed without leading zeros, and may be read with them.
 - A recorded stamp needs as many dotted numbers as its target's template, but needn't fit its fields.
+- An option that's given twice stops the command.
 - In both files, a line ends at LF, CR LF, CR, U+0085, U+2028 or U+2029, and so does its comment.
 - A history line that can't be read, or that names an unknown target, stops the command.
 - An audit counts each line of the history, and pairs it with the others, even if it's a rebuild.

@@ -206,7 +206,7 @@ fn run(command: Command) -> Outcome {
 fn complain(message: Str) { Log.line("stamp: {system.unquoted_line(message)}") }
 
 fn main() -> u8 {
-  command = cli.read<Command>("stamp") catch e { return cli.report(e) }
+  command = cli.read<Command>("stamp", reject_repeats: true) catch e { return cli.report(e) }
   outcome = run(command) catch e {
     complain("{e}")
     Outcome.unusable
