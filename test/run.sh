@@ -32,11 +32,21 @@ echo '1.0.0 store=20000' > history
 expect_exit 1 "$PROGRAM" approve 1.0.1 history -t targets
 expect_text err "10001 isn't above 20000"
 
-# Every command reports lost output in the same way.
-if [ -w /dev/full ]; then
+# Checks that every command reports lost output in the same way, when it writes to descriptor 4.
+expect_lost_output() {
   for arguments in 'explain 1.0.0' 'bump major 1.0.0' 'translate 1.0.0 -t targets' \
-    'decode store 1 -t targets' 'approve 3.0.0 history -t targets' 'audit history -t targets'; do
-    expect_exit 2 sh -c '"$PROGRAM" $1 > /dev/full' sh "$arguments"
+    'decode store 1 -t targets' 'approve 3.0.0 history -t targets' 'audit history -t targets' \
+    '--help' 'audit --help'; do
+    expect_exit 2 sh -c '"$PROGRAM" $1 >&4' sh "$arguments"
     expect_text err 'standard output'
   done
+}
+
+# This leaves a pipe whose only reader has gone.
+mkfifo pipe
+exec 3<> pipe 4> pipe 3<&-
+expect_lost_output
+
+if [ -w /dev/full ]; then
+  expect_lost_output 4> /dev/full
 fi
