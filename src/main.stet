@@ -15,6 +15,9 @@ import ./targets { Target }
 import ./templates
 import ./versions { StageName }
 
+// Any other way to print would choose its own exit code for lost output.
+claim never uses Stdout except [io.write_stdout, cli.read, cli.report]
+
 // Translates release versions into the stamps that installers and stores accept.
 type Command =
   | explain(version: Text, ExplainOptions)  // show a version's parts
