@@ -116,6 +116,22 @@ fn print_stamps<E: Shown>(
   outcome
 }
 
+const batch_bytes = 64 * 1024
+
+// This stands in for io.with_stdout, which ends the program if its pipe is closed.
+fn print_in_batches(fill: fn(fn([u8]) fails io.Error) fails io.Error) {
+  var batch = List<u8>()
+  fill(bytes => {
+    batch.extend(bytes)
+    if batch.size >= batch_bytes {
+      io.write_stdout(batch)
+      batch.clear()
+    }
+  })
+
+  io.write_stdout(batch)
+}
+
 fn explain(text: Str, options: ExplainOptions) -> Outcome {
   version = versions.parse(text)
   var sections: List<Text> = [reports.explain_version(version)]
@@ -182,7 +198,7 @@ fn audit(file: cli.FileOrDash, options: TargetOptions) -> Outcome {
   chosen = choose(known, options.only)
   releases = read_history(file, known)
   var outcome = Outcome.done
-  io.with_stdout(write => {
+  print_in_batches(write => {
     for at, target in chosen {
       if at > 0 { write("\n") }
       findings = audits.audit(target, releases)
@@ -208,12 +224,19 @@ fn run(command: Command) -> Outcome {
 
 fn complain(message: Str) { Log.line("stamp: {system.unquoted_line(message)}") }
 
-fn main() -> u8 {
-  command = cli.read<Command>("stamp", reject_repeats: true) catch e { return cli.report(e) }
-  outcome = run(command) catch e {
-    complain("{e}")
-    Outcome.unusable
+fn run_command_line() -> u8 {
+  command = cli.read<Command>("stamp", reject_repeats: true, prints_help: false) catch e {
+    if e.reason != :help { return cli.report(e) }
+    io.write_stdout(e.help.map(line => "{line}\n").join(""))
+    return Outcome.done.exit_code
   }
 
-  outcome.exit_code
+  run(command).exit_code
+}
+
+fn main() -> u8 {
+  run_command_line() catch e {
+    complain("{e}")
+    Outcome.unusable.exit_code
+  }
 }
