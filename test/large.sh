@@ -22,3 +22,8 @@ test "$("$PROGRAM" approve 10.0.0 - -t targets < history)" = store=100000900
 echo 'store {major:2d}{minor:2d}' > targets
 awk 'BEGIN { for (n = 0; n < 1000; n++) print "1.0." n }' > history
 test "$("$PROGRAM" audit history -t targets | grep -c 'collision:')" = 499500
+
+# These take under a second, and minutes if every pair of them is compared.
+awk 'BEGIN { for (n = 0; n < 500000; n++) print "1.0.0+" n }' > history
+timeout 20 "$PROGRAM" audit history -t targets > out
+test "$(head -n 1 out)" = 'store: 500,000 releases, 0 collisions, 0 reversed pairs, 0 refused'
