@@ -108,17 +108,20 @@ pub fn audit(target: Target, releases: [Release]) -> Audit {
     }
   }
 
-  proof versions_can_be_sorted(shipments)
-  shipments.sort_with((a, b) => a.version.is_before(b.version))
+  proof shipments_can_be_sorted(shipments)
+  shipments.sort_with(sorts_before)
   conflicts = find_conflicts(shipments)
   proof no_conflicts_means_in_order(conflicts, shipments)
   proof faults_are_in_the_lists(releases, target, shipments)
   Audit { shipments, conflicts, unstamped }
 }
 
-// This is an insertion sort by stamp, of shipments that are in order of version. Each one passes
-// just those that it conflicts with, and rebuilds of its own version, so a long history doesn't
-// need every pair compared.
+fn sorts_before(a: Shipment, b: Shipment) -> Bool {
+  a.version.is_before(b.version) or (a.stamp < b.stamp and not b.version.is_before(a.version))
+}
+
+// `by_stamp` has the positions of the earlier versions' shipments, in order of stamp. A shipment's
+// conflicts are all at its end, so a long history doesn't need every pair compared.
 fn find_conflicts(shipments: [Shipment]) -> List<Conflict> {
   proved require shipments.sorted((a, b) => a.version.is_before(b.version))
   claim are_all_real(result, shipments) and misses_none(result, shipments, shipments.size)
@@ -126,39 +129,63 @@ fn find_conflicts(shipments: [Shipment]) -> List<Conflict> {
 
   var conflicts = List<Conflict>(), by_stamp = List<Size>()
   for later, shipment in shipments {
-    invariant every index in by_stamp { index < later }
-    invariant every index in 0..later { by_stamp.has(index) }
-    invariant every j in 0..by_stamp.size {
-      every i in 0..j { shipments[by_stamp[i]].stamp <= shipments[by_stamp[j]].stamp }
+    invariant by_stamp.size <= later and is_stamp_order(by_stamp, shipments)
+    invariant every j in later..shipments.size {
+      every i in 0..by_stamp.size { shipments[i].version.is_before(shipments[j].version) }
     }
 
     invariant are_all_real(conflicts, shipments) and misses_none(conflicts, shipments, later)
-
-    invariant every j in 0..by_stamp.size {
-      every i in 0..j { by_stamp[i] != by_stamp[j] }
-    }
-
     invariant has_no_repeats(conflicts) and every conflict in conflicts { conflict.later < later }
+
+    while shipments[by_stamp.size].version.is_before(shipment.version) {
+      invariant by_stamp.size <= later and is_stamp_order(by_stamp, shipments)
+      invariant every i in 0..by_stamp.size { shipments[i].version.is_before(shipment.version) }
+
+      insert_next(edit by_stamp, shipments)
+    }
 
     var place = by_stamp.size
     while place > 0 and shipments[by_stamp[place - 1]].stamp >= shipment.stamp {
       invariant are_all_real(conflicts, shipments) and misses_none(conflicts, shipments, later)
-      invariant every i in place..by_stamp.size { shipments[by_stamp[i]].stamp >= shipment.stamp }
-      invariant every i in place..by_stamp.size {
-        if is_conflict(shipments, by_stamp[i], later) { is_listed(conflicts, by_stamp[i], later) }
-      }
-
+      invariant every i in place..by_stamp.size { is_listed(conflicts, by_stamp[i], later) }
       invariant every i in 0..place { not is_listed(conflicts, by_stamp[i], later) }
 
       place -= 1
-      earlier = by_stamp[place]
-      if shipments[earlier].version.is_before(shipment.version) {
-        conflicts.push(Conflict { earlier, later })
-      }
+      conflicts.push(Conflict { earlier: by_stamp[place], later })
     }
-
-    by_stamp.insert(place, later)
   }
 
   conflicts
+}
+
+// True if these are the positions of the first shipments, each once, in order of stamp.
+spec fn is_stamp_order(positions: [Size], shipments: [Shipment]) -> Bool {
+  positions.size <= shipments.size
+    and every position in positions { position < positions.size }
+    and every position in 0..positions.size {
+      any listed in positions { listed == position }
+    }
+    and every j in 0..positions.size {
+      every i in 0..j {
+        positions[i] != positions[j]
+          and shipments[positions[i]].stamp <= shipments[positions[j]].stamp
+      }
+    }
+}
+
+// Since rebuilds come in order of stamp, the next shipment passes just those that it's reversed
+// with.
+fn insert_next(edit by_stamp: List<Size>, shipments: [Shipment]) {
+  proved require by_stamp.size < shipments.size, is_stamp_order(by_stamp, shipments)
+  claim by_stamp.size == old by_stamp.size + 1 and is_stamp_order(by_stamp, shipments)
+
+  next = by_stamp.size
+  var place = next
+  while place > 0 and shipments[by_stamp[place - 1]].stamp > shipments[next].stamp {
+    invariant every i in place..next { shipments[by_stamp[i]].stamp > shipments[next].stamp }
+
+    place -= 1
+  }
+
+  by_stamp.insert(place, next)
 }

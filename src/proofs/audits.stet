@@ -25,6 +25,6 @@ proof fn faults_are_in_the_lists(releases: [Release], target: Target, shipments:
     == every release in releases { release.standing(target) is not :unknown(_) }
 }
 
-proof fn versions_can_be_sorted(shipments: [Shipment]) {
-  claim is_strict_weak_order(shipments, (a, b) => a.version.is_before(b.version))
+proof fn shipments_can_be_sorted(shipments: [Shipment]) {
+  claim is_strict_weak_order(shipments, sorts_before)
 }
