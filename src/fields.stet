@@ -41,6 +41,9 @@ pub fn largest_number(fields: [Field]) -> Int? {
 pub data Values { major: Natural, minor: Natural, patch: Natural, stage: Natural, number: Natural }
 
 pub fn Values.get(self, source: Source) -> Natural {
+  // The claims on stamps read their fields by this too. Those on values_of cover the other sources.
+  claim if source is :fixed(digits) { result == digits }
+
   match source {
     :major => @major
     :minor => @minor

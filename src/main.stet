@@ -86,6 +86,11 @@ fn read_history(file: cli.FileOrDash, known: [Target]) -> List<Release> {
 }
 
 fn choose(known: [Target], only: Text?) -> List<Target> {
+  claim if only is none { succeeds and identical(result, known) }
+  claim if succeeds and only is some(wanted) {
+    result is [target] and target.name == wanted and known.has(target)
+  }
+
   name = only else return known
   [find_target(known, name)]
 }
@@ -173,12 +178,16 @@ fn decode(name: Str, text: Str, options: DecodeOptions) -> Outcome {
 }
 
 fn approve(text: Str, file: cli.FileOrDash, options: TargetOptions) -> Outcome {
-  // Each target is asked about the whole history, and nothing is printed if one objects.
-  claim if approval.approve failed _ { io.write_stdout never called }
-  claim before approval.approve(_, _, past) {
-    last read_history returned all and identical(all, past)
+  // Each chosen target is asked about the given version and the whole history.
+  claim before approval.approve(_, asked, past) {
+    versions.parse(text) == asked and last read_history returned all and identical(all, past)
   }
 
+  claim if succeeds and result == :done {
+    last choose returned all and every target in all { approval.approve(target, _, _) returned _ }
+  }
+
+  claim if approval.approve failed _ { io.write_stdout never called }
   claim if succeeds { (result == :done) == (approval.approve never failed) }
 
   version = versions.parse(text)
@@ -190,6 +199,12 @@ fn approve(text: Str, file: cli.FileOrDash, options: TargetOptions) -> Outcome {
 }
 
 fn audit(file: cli.FileOrDash, options: TargetOptions) -> Outcome {
+  // Each chosen target is audited against the whole history.
+  claim before audits.audit(_, past) { last read_history returned all and identical(all, past) }
+  claim if succeeds {
+    last choose returned all and every target in all { audits.audit(target, _) returned _ }
+  }
+
   claim if succeeds {
     (result == :done) == every audits.audit returned found { found.is_clean() }
   }
