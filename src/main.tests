@@ -255,3 +255,17 @@ test "audit agrees with the model" (world: World) with scenarios {
     }
   })
 }
+
+test "an audit's room agrees with the model" (world: World) with scenarios {
+  in_world(world, () => {
+    for at, name in target_names {
+      report = run_command("audit history -t targets --only {name}").stdout
+      rows = (report.cut_text("set by\n").1 else panic("expected a table")).lines()
+      expected = world.room_rows(at)
+      expect rows.size == expected.size
+      for i, row in rows {
+        expect "{row.words().list().join(" ")} ".starts_with("{expected[i]} ")
+      }
+    }
+  })
+}

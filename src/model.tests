@@ -166,3 +166,37 @@ pub fn World.faults(self, at: Int) -> List<Text> {
 
   faults.sorted()
 }
+
+// How each row of an audit's table starts: its field, limit, highest value and room.
+pub fn World.room_rows(self, at: Int) -> List<Text> {
+  target = @targets[at]
+  target.parts().filter(part => part != :seven).map(part => {
+    limit = target.slot(part).width.size - 1
+    if part == :stage {
+      free = List
+        .filled_by(target.final_rank(), rank => rank)
+        .count(rank => stages.all(stage => target.rank(stage) != rank))
+      return "stage {limit} {target.final_rank()} {free}"
+    }
+
+    highest = @shipped_to(at).map(past => value_in(past.version, part)).max() else 0
+    left = if highest > limit { "over by {highest - limit}" } else { "{limit - highest}" }
+    "{part} {limit} {highest} {left}"
+  })
+}
+
+fn value_in(version: SmallVersion, part: Part) -> Int {
+  match part {
+    :major => version.major
+    :minor => version.minor
+    :patch => version.patch
+    :number => if version.suffix == :rc {
+      2
+    } else if version.suffix is :alpha | :dev {
+      1
+    } else {
+      0
+    }
+    :stage | :seven => panic("releases don't use up this field")
+  }
+}
