@@ -129,6 +129,7 @@ fn find_conflicts(shipments: [Shipment]) -> List<Conflict> {
 
   var conflicts = List<Conflict>(), by_stamp = List<Size>()
   for later, shipment in shipments {
+    // by_stamp stays sorted, and never holds this version or a later one.
     invariant by_stamp.size <= later and is_stamp_order(by_stamp, shipments)
     invariant every j in later..shipments.size {
       every i in 0..by_stamp.size { shipments[i].version.is_before(shipments[j].version) }
@@ -181,11 +182,7 @@ fn insert_next(edit by_stamp: List<Size>, shipments: [Shipment]) {
 
   next = by_stamp.size
   var place = next
-  while place > 0 and shipments[by_stamp[place - 1]].stamp > shipments[next].stamp {
-    invariant every i in place..next { shipments[by_stamp[i]].stamp > shipments[next].stamp }
-
-    place -= 1
-  }
+  while place > 0 and shipments[by_stamp[place - 1]].stamp > shipments[next].stamp { place -= 1 }
 
   by_stamp.insert(place, next)
 }
