@@ -6,8 +6,21 @@
   but 1.0.0-alpha.1 and 1.0.0-dev.1 are then a reversed pair.
 - **Is a rebuild a new release?** We assume not. 1.0.0+a and 1.0.0+b are one release, so they don't
   collide in a history. Once either has shipped to a target, neither is approved for it again.
+  But an audit passes a history in which they shipped with different stamps, and counts each line.
+  It could call that a fault instead.
 - **What if an old release has no stamp that can be worked out?** We approve nothing for that
   target until the history says which stamp it had, or that it never shipped there.
+- **Should a recorded stamp use up room?** We assume not, and measure room from the versions. So
+  with the example targets, `1.0.0 android=2100000000` passes an audit with 208 majors left, though
+  no later version can be approved. The audit could warn of a stamp that's ahead of its template.
+- **Is a recorded stamp above `max=` a mistake?** We assume that it shipped under an older limit.
+  So a typo such as `android=9100000000` on the latest release passes an audit, and shows only when
+  the next approval is refused. The line could be refused instead.
+- **Should an empty history approve anything?** We assume so, for a first release, with a warning
+  and exit code 0. But a failed `git tag` in a pipe looks the same. It could need a flag instead.
+- **Should an audit list every bad pair, however many?** We assume so. Its report and its memory
+  grow with the pairs: 6,000 releases with one stamp make 18 million lines and take 280 MB, and ten
+  times the releases would take a hundred times that. It could group the pairs or stop at a limit.
 
 ## Rules that must always hold
 1. A prerelease sorts before its final release, both as a version and as a stamp.
@@ -29,8 +42,6 @@
 - An option that's given twice stops the command.
 - In both files, a line ends at LF, CR LF, CR, U+0085, U+2028 or U+2029, and so does its comment.
 - A history line that can't be read, or that names an unknown target, stops the command.
-- An audit counts each line of the history, and pairs it with the others, even if it's a rebuild.
-  Rebuilds with different stamps aren't a fault in themselves.
-- An empty history is allowed, with a warning.
+- `explain` exits with 0 even if it shows that a target refuses the version.
 - Conflicts among past releases don't block the approval of a stamp that's in order with them all.
   A refusal gives the first objection for each target.

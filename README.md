@@ -50,9 +50,12 @@ Each line of the `-t` file has a name, a template, and any ranks and maximum. `#
   and the number is 3. For a bare `rc` or a final release, the number is 0. Other shapes of
   prerelease are refused.
 - A width is in digits (`2d`), in bits (`16b`) or a range (`0..209`). Fields side by side are packed
-  into one number, dots separate numbers, and plain digits stand for themselves.
+  into one number, and dots separate numbers. Plain digits are a field whose value is fixed. They
+  show in the stamp if the widths after them are in digits: for 4.0.0, `1{major:2d}` gives 104, but
+  `1{major:8b}` gives 260, which is 256 + 4.
 - `final` has to rank highest, and `stage` has to come before `number`. A target with no `stage`
-  refuses prereleases. Any other field that's left out is dropped, which can cause collisions.
+  refuses prereleases. Any other field that's left out is dropped, which can put releases
+  out of order.
 - `max=` is the largest number that the platform accepts. A template that could pass it is refused.
 
 ## History
@@ -85,12 +88,13 @@ return, and translating is also proved never to crash or overflow.
 
 **Histories**
 - A stamp is approved exactly when every release that shipped to the target has a known, different
-  stamp, on the same side of it as its version is. `approve` passes each target the whole history,
-  and prints no stamp if one objects.
-- An audit finds every pair of releases whose stamps tie or are reversed against their versions'
-  order, each once, and no other pair. It lists just the shipped releases that have no stamp.
-- An audit passes exactly when it has neither kind of fault, and `audit` passes only if the audit
-  of each target that it ran did.
+  stamp, on the same side of it as its version is. `approve` passes only if each chosen target
+  approved the given version against the whole history, and prints no stamp if one objects.
+- An audit finds every pair of lines whose stamps tie or are reversed against their versions'
+  order, each once, and no other pair. So a release that's on two lines has its faults listed
+  twice. It lists just the shipped releases that have no stamp.
+- An audit passes exactly when it has neither kind of fault, and `audit` passes only if each chosen
+  target's audit of the whole history did.
 
 The proofs start from targets and histories that have been read, and stop before a report is
 written. The standard is as src/grammar.stet and src/precedence.stet state it, and the tests try
@@ -99,9 +103,11 @@ its own examples of order.
 The rest is only tested:
 - Reading the targets and the history, including each width, rank and `max=`, and that a sound
   template is accepted.
-- Choosing the targets, reading a stamp, and spelling stamps and decoded versions.
+- Reading the command line, and passing its `-t` and `--only` on to the choice of targets.
+- Reading a stamp, and spelling stamps and decoded versions.
 - Telling collisions from reversed pairs, the reason that's given for a refusal, and measuring room.
-- The text that's printed, and the exit codes.
+- The text that's printed, including that it has the approved stamps, and the exit codes.
 
 `translate`, `approve` and `audit` are also compared with a plain model, src/model.tests, on
-generated templates and histories. test/large.sh runs a history of 300,000 releases.
+generated templates and histories. test/large.sh and test/growth.sh run histories of up to 500,000
+lines.
