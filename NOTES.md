@@ -1,15 +1,8 @@
 # Notes
 
 ## Open questions
-- **Do ranks change the order of releases?** We assume not. The proper order is always that of
-  Semantic Versioning 2.0.0, which sorts stages by their spelling. So `dev=0 alpha=1` is allowed,
-  but 1.0.0-alpha.1 and 1.0.0-dev.1 are then a reversed pair.
-- **Is a rebuild a new release?** We assume not. 1.0.0+a and 1.0.0+b are one release, so they don't
-  collide in a history. Once either has shipped to a target, neither is approved for it again.
-  But an audit passes a history in which they shipped with different stamps, and counts each line.
-  It could call that a fault instead.
-- **What if an old release has no stamp that can be worked out?** We approve nothing for that
-  target until the history says which stamp it had, or that it never shipped there.
+- **Should an audit count each rebuild?** It counts each line, and passes a history in which
+  rebuilds shipped with different stamps.
 - **Should a recorded stamp use up room?** We assume not, and measure room from the versions. So
   with the example targets, `1.0.0 android=2100000000` passes an audit with 208 majors left, though
   no later version can be approved. The audit could warn of a stamp that's ahead of its template.
@@ -18,18 +11,20 @@
   the next approval is refused. The line could be refused instead.
 - **Should an empty history approve anything?** We assume so, for a first release, with a warning
   and exit code 0. But a failed `git tag` in a pipe looks the same. It could need a flag instead.
-- **Should an audit list every bad pair, however many?** We assume so. Its report and its memory
-  grow with the pairs: 6,000 releases with one stamp make 18 million lines and take 280 MB, and ten
-  times the releases would take a hundred times that. It could group the pairs or stop at a limit.
 
 ## Rules that must always hold
 1. A prerelease sorts before its final release, both as a version and as a stamp.
 2. Build metadata never affects order, and never changes a stamp.
 3. A value that's too large for its field is refused. It's never cut short or carried into the next.
 4. A new stamp is approved only if it keeps its proper order against every release in the history.
-5. An audit reports every collision and every reversed pair, and none that isn't one.
+5. An audit lists every collision and every reversed pair, however many, and none that isn't one.
 6. Decoding a stamp gives back the version that it was made from, and none with another stamp.
 7. A bump always gives a later version.
+8. Order is always that of Semantic Versioning 2.0.0, whatever the ranks. So `dev=0 alpha=1` is
+   allowed, but 1.0.0-alpha.1 and 1.0.0-dev.1 are then a reversed pair.
+9. Once a release has shipped to a target, neither it nor a rebuild of it is approved there again.
+10. An old release with no known stamp blocks approval for that target, until the history says which
+    stamp it had, or that it never shipped there.
 
 ## Other rules
 - A version may start with a `v`, which isn't printed. Its numbers, and a stamp's, are below 2^63.

@@ -64,6 +64,11 @@ pipe in `git tag`. A release is taken to have the stamp that today's template gi
 line records another, as in `3.9.0 android=390`. `windows=-` says that it never shipped there.
 Record the stamps that `approve` prints, and a later change of template is checked against them.
 
+## Audits
+An audit lists every bad pair, so its report, time and memory grow with the pairs. At worst that's
+the square of the history: 6,000 releases with one stamp make 18 million lines and take 280 MB of
+memory, and ten times the releases would take a hundred times that.
+
 ## What's proved, and what's tested
 These are proved for every input, of the functions behind the commands. They cover the calls that
 return, and translating is also proved never to crash or overflow.
