@@ -139,14 +139,36 @@ test "an option that's given twice is refused, so that no target is passed over"
   })
 }
 
-test "approve stops at a damaged history, and warns of an empty one" with scenarios {
+test "approve stops at a damaged history" with scenarios {
   with_tool(() => {
     expect run_command("approve 1.0.0 - -t targets", input: "0.9.0\nnightly")
       == unusable("-:2: 'nightly' isn't a version: it has to start with three numbers, as in 4.2.0")
-    expect run_command("approve 1.0.0 - -t targets --only android") == CommandResult {
-      stdout: "10000900\n",
-      stderr: "stamp: warning: the history has no releases\n",
+  })
+}
+
+test "approve and audit stop at a history with no entries" with scenarios {
+  with_tool(() => {
+    for past in ["", "# no tags\n", "\u{feff} \r\n\n"] {
+      expect run_command("approve 2.0.0 - -t targets", input: past)
+        == unusable("the history has no releases, so pass --first if this is the first")
+      expect run_command("audit - -t targets", input: past)
+        == unusable("the history has no releases")
     }
+  })
+}
+
+test "--first accepts an empty history, and no other" with scenarios {
+  with_tool(() => {
+    write_file("new", "# Nothing has shipped yet.\n\n")
+    expect run_command("approve 1.0.0 new -t targets --first")
+      == printed("windows=1.0.0.9000\nandroid=10000900")
+    expect run_command("audit new -t targets --first")
+      == unusable("unknown option --first (see --help)")
+
+    command = "approve 2.0.0 - -t targets --only android"
+    expect run_command(command, input: "1.0.0 android=-\n") == printed("20000900")
+    expect run_command("{command} --first", input: "1.0.0 android=-\n")
+      == unusable("the history already has releases, so leave out --first")
   })
 }
 
