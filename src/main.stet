@@ -18,6 +18,16 @@ import ./versions { StageName }
 // Any other way to print would choose its own exit code for lost output.
 claim never uses Stdout except [io.write_stdout, cli.read, cli.report]
 
+// An empty history is what a failed command in a pipe leaves. So it's never audited, and it's used
+// for an approval exactly when the command line has --first.
+claim before audits.audit(_, past) { not past.is_empty() }
+
+claim before approval.approve(_, _, past) {
+  any cli.read<Command> returned command {
+    command is :approve(_, _, options) and options.first == past.is_empty()
+  }
+}
+
 // Translates release versions into the stamps that installers and stores accept.
 type Command =
   | explain(version: Text, ExplainOptions)  // show a version's parts
@@ -26,7 +36,7 @@ type Command =
   | translate(version: Text, TargetOptions)           // print a version's stamps
   | decode(target: Text, stamp: Text, DecodeOptions)  // print the versions that have a stamp
   // print a new version's stamps, if they keep their order against a history
-  | approve(version: Text, history: cli.FileOrDash, TargetOptions)
+  | approve(version: Text, history: cli.FileOrDash, ApproveOptions)
   // report a history's collisions and reversed pairs, and the room left in each field
   | audit(history: cli.FileOrDash, TargetOptions)
 
@@ -37,6 +47,12 @@ data ExplainOptions {
 data TargetOptions {
   targets: cli.File,  // the file of templates
   only: Text?,        // use just this target
+}
+
+data ApproveOptions {
+  targets: cli.File,  // the file of templates
+  only: Text?,        // use just this target
+  first: Bool,        // this is the first release, so the history has to be empty
 }
 
 data DecodeOptions {
@@ -50,6 +66,7 @@ data BumpOptions {
 Command is cli.Cli
 ExplainOptions is cli.Cli { targets as "-t --targets FILE" }
 TargetOptions is cli.Cli { targets as "-t --targets FILE", only as "--only NAME" }
+ApproveOptions is cli.Cli { targets as "-t --targets FILE", only as "--only NAME" }
 DecodeOptions is cli.Cli { targets as "-t --targets FILE" }
 BumpOptions is cli.Cli { stage as "--stage NAME" }
 
@@ -177,7 +194,7 @@ fn decode(name: Str, text: Str, options: DecodeOptions) -> Outcome {
   :done
 }
 
-fn approve(text: Str, file: cli.FileOrDash, options: TargetOptions) -> Outcome {
+fn approve(text: Str, file: cli.FileOrDash, options: ApproveOptions) -> Outcome {
   // Each chosen target is asked about the given version and the whole history.
   claim before approval.approve(_, asked, past) {
     versions.parse(text) == asked and last read_history returned all and identical(all, past)
