@@ -9,8 +9,6 @@
 - **Is a recorded stamp above `max=` a mistake?** We assume that it shipped under an older limit.
   So a typo such as `android=9100000000` on the latest release passes an audit, and shows only when
   the next approval is refused. The line could be refused instead.
-- **Should an empty history approve anything?** We assume so, for a first release, with a warning
-  and exit code 0. But a failed `git tag` in a pipe looks the same. It could need a flag instead.
 
 ## Rules that must always hold
 1. A prerelease sorts before its final release, both as a version and as a stamp.
@@ -25,6 +23,7 @@
 9. Once a release has shipped to a target, neither it nor a rebuild of it is approved there again.
 10. An old release with no known stamp blocks approval for that target, until the history says which
     stamp it had, or that it never shipped there.
+11. Nothing is approved against an empty history without `--first`, or against any other with it.
 
 ## Other rules
 - A version may start with a `v`, which isn't printed. Its numbers, and a stamp's, are below 2^63.

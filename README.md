@@ -64,6 +64,10 @@ pipe in `git tag`. A release is taken to have the stamp that today's template gi
 line records another, as in `3.9.0 android=390`. `windows=-` says that it never shipped there.
 Record the stamps that `approve` prints, and a later change of template is checked against them.
 
+A history with no entries is what a failed `git tag |` leaves, so `approve` and `audit` exit with 2.
+For a real first release, pass `approve --first`. That exits with 2 on any other history, so it
+can't be left in a script. A line such as `1.0.0 android=-` is an entry.
+
 ## Audits
 An audit lists every bad pair, so its report, time and memory grow with the pairs. At worst that's
 the square of the history: 6,000 releases with one stamp make 18 million lines and take 280 MB of
@@ -95,6 +99,8 @@ return, and translating is also proved never to crash or overflow.
 - A stamp is approved exactly when every release that shipped to the target has a known, different
   stamp, on the same side of it as its version is. `approve` passes only if each chosen target
   approved the given version against the whole history, and prints no stamp if one objects.
+- An empty history is never audited. Nothing is approved against one unless `--first` was given, or
+  against any other if it was.
 - An audit finds every pair of lines whose stamps tie or are reversed against their versions'
   order, each once, and no other pair. So a release that's on two lines has its faults listed
   twice. It lists just the shipped releases that have no stamp.

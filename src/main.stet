@@ -95,11 +95,7 @@ fn read_targets(file: cli.File) -> List<Target> {
 
 fn read_history(file: cli.FileOrDash, known: [Target]) -> List<Release> {
   bytes = io.reader_or_stdin(file.path()).read_all()
-  releases = history.parse(bytes.utf8_lossy(), known) catch e { fail in_file(file.text(), e) }
-
-  // That's right for a first release, but it's also what a failed command in a pipe leaves.
-  if releases.is_empty() { complain("warning: the history has no releases") }
-  releases
+  history.parse(bytes.utf8_lossy(), known) catch e { fail in_file(file.text(), e) }
 }
 
 fn choose(known: [Target], only: Text?) -> List<Target> {
@@ -211,6 +207,14 @@ fn approve(text: Str, file: cli.FileOrDash, options: ApproveOptions) -> Outcome 
   known = read_targets(options.targets)
   chosen = choose(known, options.only)
   releases = read_history(file, known)
+  if releases.is_empty() and not options.first {
+    fail BadInput { message: "the history has no releases, so pass --first if this is the first" }
+  }
+
+  if options.first and not releases.is_empty() {
+    fail BadInput { message: "the history already has releases, so leave out --first" }
+  }
+
   is_bare = options.only is not none
   print_stamps(chosen, is_bare, target => approval.approve(target, version, releases))
 }
@@ -229,6 +233,8 @@ fn audit(file: cli.FileOrDash, options: TargetOptions) -> Outcome {
   known = read_targets(options.targets)
   chosen = choose(known, options.only)
   releases = read_history(file, known)
+  if releases.is_empty() { fail BadInput { message: "the history has no releases" } }
+
   var outcome = Outcome.done
   print_in_batches(write => {
     for at, target in chosen {

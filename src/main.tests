@@ -250,13 +250,19 @@ test "translate and approve agree with the model" (world: World, new: SmallVersi
   in_world(world, () => {
     expect_stamps("translate {new.written()}", world.targets.map(target => target.stamp(new)))
     approved = [0, 1].map(at => world.approved_stamp(at, new))
-    expect_stamps("approve {new.written()} history", approved)
+    flag = if world.lines.is_empty() { " --first" } else { "" }
+    expect_stamps("approve {new.written()} history{flag}", approved)
   })
 }
 
 test "audit agrees with the model" (world: World) with scenarios {
   in_world(world, () => {
     audited = run_command("audit history -t targets")
+    if world.lines.is_empty() {
+      expect audited == unusable("the history has no releases")
+      return
+    }
+
     expect audited.exit_code == if [0, 1].all(at => world.faults(at).is_empty()) { 0 } else { 1 }
 
     sections = audited.stdout.split_text("\n\n").list()
@@ -282,6 +288,11 @@ test "an audit's room agrees with the model" (world: World) with scenarios {
   in_world(world, () => {
     for at, name in target_names {
       report = run_command("audit history -t targets --only {name}").stdout
+      if world.lines.is_empty() {
+        expect report == ""
+        continue
+      }
+
       rows = (report.cut_text("set by\n").1 else panic("expected a table")).lines()
       expected = world.room_rows(at)
       expect rows.size == expected.size
