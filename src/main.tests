@@ -217,6 +217,28 @@ test "audit passes a sound history, and fails one with a release that has no sta
   })
 }
 
+fn audit_for(name: Str, past: Str) -> CommandResult {
+  run_command("audit - -t targets --only {name}", input: past)
+}
+
+fn faulted(report: Str) -> CommandResult { CommandResult { exit_code: 1, stdout: "{report}\n" } }
+
+test "audit fails if a recorded stamp blocks the next version" with scenarios {
+  with_tool(() => {
+    past = "4.1.1 android=2024070101\n4.1.0 android=2024061501\n5.0.0 android=-\n"
+    expect audit_for("android", past) == faulted("""
+      android: 2 releases, 0 collisions, 0 reversed pairs, 0 refused
+        blocked: the next version, 4.1.2, would be 40102900, which isn't above 2024070101, recorded for 4.1.1
+        field   limit  highest     left  set by
+        major     209        4      205  4.1.1
+        minor      99        1       98  4.1.1
+        patch      99        1       98  4.1.1
+        stage       9        9  6 ranks
+        number     99        0       99
+      """)
+  })
+}
+
 fn in_world(world: World, scene: fn()) {
   scenarios.run(main, autostart: false, () => {
     write_file("targets", world.targets_file())
