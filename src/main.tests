@@ -285,7 +285,8 @@ test "audit agrees with the model" (world: World) with scenarios {
       return
     }
 
-    expect audited.exit_code == if [0, 1].all(at => world.faults(at).is_empty()) { 0 } else { 1 }
+    is_clean = [0, 1].all(at => world.faults(at).is_empty() and world.blocked_line(at) is none)
+    expect audited.exit_code == if is_clean { 0 } else { 1 }
 
     sections = audited.stdout.split_text("\n\n").list()
     expect sections.size == 2
@@ -299,7 +300,8 @@ test "audit agrees with the model" (world: World) with scenarios {
           .with_noun("reversed pair", "reversed pairs"),
         "{faults.count(fault => fault.starts_with("refused"))} refused",
       ]
-      rows = section.cut_text("  field").0.lines()
+      var rows = section.cut_text("  field").0.lines()
+      if world.blocked_line(at) is some(line) { expect rows.pop() == "  {line}" }
       expect rows[0] == "{target_names[at]}: {counts.join(", ")}"
       expect rows[1..].map(row => "{row.trim().cut_text(", as ").0}").sorted() == faults
     }

@@ -65,7 +65,11 @@ pub fn Target.stamp(self, version: SmallVersion) -> List<Int>? {
     :rc => (try @rank("rc"), 2)
   }
 
-  values: List<Int> = [version.major, version.minor, version.patch, rank, number, 7]
+  @pack([version.major, version.minor, version.patch, rank, number, 7])
+}
+
+// Takes a value for each Part.
+fn Target.pack(self, values: [Int]) -> List<Int>? {
   var numbers = List<Int>()
   for part in @parts() {
     size = if part == :seven { 100 } else { @slot(part).width.size }
@@ -165,6 +169,28 @@ pub fn World.faults(self, at: Int) -> List<Text> {
   }
 
   faults.sorted()
+}
+
+// The line that an audit prints if a recorded stamp is in the way of the next version.
+pub fn World.blocked_line(self, at: Int) -> Text? {
+  target = @targets[at]
+  shipped = @shipped_to(at)
+  latest = (try shipped.max_by(past => past.version.position())).version
+  patch = latest.patch + if latest.suffix is :final | :rebuilt { 1 } else { 0 }
+  stamp = try target.pack([latest.major, latest.minor, patch, target.final_rank(), 0, 7])
+
+  var line: Text? = none, highest = List<Int>()
+  for past in shipped {
+    recorded = past.stamp else continue
+    if past.stamp != target.stamp(past.version) and recorded >= stamp and recorded > highest {
+      highest = recorded
+      line = "blocked: the next version, {latest.major}.{latest.minor}.{patch}, "
+        + "would be {dotted(stamp)}, which isn't above {dotted(recorded)}, "
+        + "recorded for {past.version.written()}"
+    }
+  }
+
+  line
 }
 
 // How each row of an audit's table starts: its field, limit, highest value and room.
