@@ -33,7 +33,7 @@ Build it with `stet release -o out/stamp`, and put out/ on your PATH.
 | `translate VERSION` | Each target's stamp |
 | `decode TARGET STAMP` | Every version with that stamp, with `x` for a number that the template leaves out |
 | `approve VERSION HISTORY` | Each target's stamp, if it's new and keeps its order against every release |
-| `audit HISTORY` | Collisions, reversed pairs, releases that have no stamp, and each field's room. The stage's room is the unused ranks below final |
+| `audit HISTORY` | Collisions, reversed pairs, releases that have no stamp, a blocked next version, and each field's room. The stage's room is the unused ranks below final |
 
 `translate` and `approve` print no stamps if any target refuses. With `--only NAME` they use one
 target, and print its bare stamp. The exit code is 0 for success, 1 for a refusal or an audit that
@@ -69,6 +69,13 @@ For a real first release, pass `approve --first`. That exits with 2 on any other
 can't be left in a script. A line such as `1.0.0 android=-` is an entry.
 
 ## Audits
+An audit fails with a `blocked:` line if a recorded stamp is in the way of the next version. That
+version follows the latest release that isn't marked `-`: it's a prerelease's final release, or else
+the next patch. Its stamp has to be above every recorded one, apart from those that the template
+gives their own release anyway. The line names the highest, or on a tie the first, and adds to no
+count. There's no such line if the patch can't grow, or the template refuses the next version. Room
+is measured from the versions alone.
+
 An audit lists every bad pair, so its report, time and memory grow with the pairs. At worst that's
 the square of the history: 6,000 releases with one stamp make 18 million lines and take 280 MB of
 memory, and ten times the releases would take a hundred times that.
@@ -104,7 +111,9 @@ return, and translating is also proved never to crash or overflow.
 - An audit finds every pair of lines whose stamps tie or are reversed against their versions'
   order, each once, and no other pair. So a release that's on two lines has its faults listed
   twice. It lists just the shipped releases that have no stamp.
-- An audit passes exactly when it has neither kind of fault, and `audit` passes only if each chosen
+- An audit finds the next version blocked exactly when it is, by the rule under Audits, and names
+  the highest stamp in its way. `approve` would refuse that version.
+- An audit passes exactly when it has none of those faults, and `audit` passes only if each chosen
   target's audit of the whole history did.
 
 The proofs start from targets and histories that have been read, and stop before a report is
@@ -117,6 +126,7 @@ The rest is only tested:
 - Reading the command line, and passing its `-t` and `--only` on to the choice of targets.
 - Reading a stamp, and spelling stamps and decoded versions.
 - Telling collisions from reversed pairs, the reason that's given for a refusal, and measuring room.
+- Which release a `blocked:` line names, if several have the highest stamp.
 - The text that's printed, including that it has the approved stamps, and the exit codes.
 
 `translate`, `approve` and `audit` are also compared with a plain model, src/model.tests, on

@@ -1,20 +1,27 @@
 // Finds the releases in a history whose stamps are out of order.
 part proofs/audits
 
-import ./history { Release }
-import ./stamps { Refusal, Stamp }
+import ./blocking { Blockage }
+import ./history { Release, Shipment }
+import ./stamps { Refusal }
 import ./targets { Target }
 import ./versions { Version }
 
-pub data Shipment { version: Version, stamp: Stamp }
 pub data Unstamped { version: Version, refusal: Refusal }
 
 // Two shipments, by position, of which the later version doesn't have the higher stamp.
 pub data Conflict { earlier: Size, later: Size }
 
-pub data Audit { shipments: List<Shipment>, conflicts: List<Conflict>, unstamped: List<Unstamped> }
+pub data Audit {
+  shipments: List<Shipment>,
+  conflicts: List<Conflict>,
+  unstamped: List<Unstamped>,
+  blockage: Blockage?,
+}
 
-pub fn Audit.is_clean(self) -> Bool { @conflicts.is_empty() and @unstamped.is_empty() }
+pub fn Audit.is_clean(self) -> Bool {
+  @conflicts.is_empty() and @unstamped.is_empty() and @blockage is none
+}
 
 // Any other conflict is a reversed pair.
 pub fn Audit.is_collision(self, conflict: Conflict) -> Bool {
@@ -81,7 +88,9 @@ spec fn is_faultless(releases: [Release], target: Target) -> Bool {
 }
 
 pub fn audit(target: Target, releases: [Release]) -> Audit {
-  claim result.is_clean() == is_faultless(releases, target)
+  claim result.is_clean()
+    == (is_faultless(releases, target) and not blocking.is_blocked(releases, target))
+  claim result.blockage == blocking.find(target, releases)
 
   // No release is missed, made up or listed twice.
   claim is_permutation(result.shipments, shipments_in(releases, target))
@@ -113,7 +122,7 @@ pub fn audit(target: Target, releases: [Release]) -> Audit {
   conflicts = find_conflicts(shipments)
   proof no_conflicts_means_in_order(conflicts, shipments)
   proof faults_are_in_the_lists(releases, target, shipments)
-  Audit { shipments, conflicts, unstamped }
+  Audit { shipments, conflicts, unstamped, blockage: blocking.find(target, releases) }
 }
 
 fn sorts_before(a: Shipment, b: Shipment) -> Bool {

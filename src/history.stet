@@ -9,6 +9,8 @@ import ./versions { Version }
 // What's known of one release on one target.
 pub type Standing = shipped(Stamp) | not_shipped | unknown(Refusal)
 
+pub data Shipment { version: Version, stamp: Stamp }
+
 // `recorded` is keyed by the target's name.
 pub data Release { version: Version, recorded: Map<Text, Standing> = Map() }
 
@@ -25,6 +27,12 @@ pub fn Release.standing(self, target: Target) -> Standing {
   if @recorded.get(target.name) is some(standing) { return standing }
   stamp = stamps.translate(target, @version) catch refusal { return :unknown(refusal) }
   :shipped(stamp)
+}
+
+pub fn Release.has_shipped(self, target: Target) -> Bool {
+  claim result == (@standing(target) is not :not_shipped)
+
+  @recorded.get(target.name) is not some(:not_shipped)
 }
 
 pub fn parse(text: Str, known: [Target]) -> List<Release> {

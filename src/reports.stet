@@ -1,6 +1,7 @@
 // The text that the longer commands print.
 import unicode
 import ./audits { Audit, Conflict }
+import ./blocking { Blockage }
 import ./fields { Source }
 import ./room { Room }
 import ./stamps
@@ -55,6 +56,14 @@ pub fn write_audit<E>(target: Target, audit: Audit, write: fn([u8]) fails E) {
   for release in audit.unstamped {
     write("  refused: {release.version}, as {release.refusal}\n")
   }
+
+  if audit.blockage is some(blockage) { write("  {describe_blockage(blockage)}\n") }
+}
+
+fn describe_blockage(blockage: Blockage) -> Text {
+  Blockage { next, recorded } = blockage
+  "blocked: the next version, {next.version}, would be {next.stamp}, "
+    + "which isn't above {recorded.stamp}, recorded for {recorded.version}"
 }
 
 fn describe_conflict(audit: Audit, conflict: Conflict) -> Text {

@@ -1,0 +1,125 @@
+// Finds a recorded stamp that would keep the next version from shipping.
+import ./approval
+import ./bumps
+import ./history { Release, Shipment }
+import ./stamps { Stamp }
+import ./targets { Target }
+import ./versions { Version }
+
+// The next version's stamp wouldn't be above the recorded one.
+pub data Blockage { next: Shipment, recorded: Shipment }
+
+pub spec fn is_blocked(releases: [Release], target: Target) -> Bool {
+  next_shipment(releases, target) is some(next) and any release in releases {
+    custom_stamp(release, target) is some(stamp) and next.stamp <= stamp
+  }
+}
+
+pub fn find(target: Target, releases: [Release]) -> Blockage? {
+  claim (result is not none) == is_blocked(releases, target)
+  claim if result is some(found) {
+    found.next == next_shipment(releases, target)
+      and found.recorded == highest_custom(releases, target)
+  }
+
+  // It's never a false alarm.
+  claim if result is some(found) { approval.approve(target, found.next.version, releases) fails }
+
+  recorded = try highest_custom(releases, target)
+  next = try next_shipment(releases, target)
+  if recorded.stamp < next.stamp { none } else { Blockage { next, recorded } }
+}
+
+fn next_shipment(releases: [Release], target: Target) -> Shipment? {
+  claim if latest_version(releases, target) is some(latest)
+      and next_version(latest) is some(next)
+      and stamps.translate(target, next) returns new {
+    result is some(found) and found.version == next and found.stamp == new
+  } else {
+    result is none
+  }
+
+  version = try next_version(try latest_version(releases, target))
+  stamp = stamps.translate(target, version) catch _ { return none }
+  Shipment { version, stamp }
+}
+
+fn latest_version(releases: [Release], target: Target) -> Version? {
+  claim if result is some(found) {
+    any release in releases { release.has_shipped(target) and release.version == found }
+  }
+
+  claim every release in releases {
+    if release.has_shipped(target) {
+      result is some(found) and not found.is_before(release.version)
+    }
+  }
+
+  var latest: Version? = none
+  for at, release in releases {
+    invariant every seen in releases[..at] {
+      if seen.has_shipped(target) { latest is some(found) and not found.is_before(seen.version) }
+    }
+
+    if latest is some(version) and not version.is_before(release.version) { continue }
+    if release.has_shipped(target) { latest = release.version }
+  }
+
+  latest
+}
+
+// Returns none if the patch can't grow.
+fn next_version(version: Version) -> Version? {
+  claim (result is none) == (version.prerelease.size == 0 and version.patch == Int.max_value())
+  claim if result is some(next) {
+    next == Version { major: version.major, minor: version.minor, patch: next.patch }
+      and next.patch == version.patch + if version.prerelease.size == 0 { 1 } else { 0 }
+  }
+
+  bumps.bump(version, if version.is_final() { :patch } else { :final }, none) catch _ {
+    return none
+  }
+}
+
+fn highest_custom(releases: [Release], target: Target) -> Shipment? {
+  claim if result is some(found) {
+    any release in releases {
+      release.version == found.version and custom_stamp(release, target) == found.stamp
+    }
+  }
+
+  claim every release in releases {
+    if custom_stamp(release, target) is some(stamp) {
+      result is some(found) and stamp <= found.stamp
+    }
+  }
+
+  var highest: Shipment? = none
+  for at, release in releases {
+    invariant every seen in releases[..at] {
+      if custom_stamp(seen, target) is some(custom) {
+        highest is some(found) and custom <= found.stamp
+      }
+    }
+
+    stamp = custom_stamp(release, target) else continue
+    if highest is some(found) and stamp <= found.stamp { continue }
+    highest = Shipment { version: release.version, stamp }
+  }
+
+  highest
+}
+
+// The recorded stamp, unless the template gives the release that one anyway.
+fn custom_stamp(release: Release, target: Target) -> Stamp? {
+  claim if release.standing(target) is :shipped(shipped)
+      and not (stamps.translate(target, release.version) returns given and given == shipped) {
+    result == shipped
+  } else {
+    result is none
+  }
+
+  some(:shipped(stamp)) = release.recorded.get(target.name) else return none
+  usual = stamps.translate(target, release.version) catch _ { return stamp }
+  if stamp == usual { none } else { stamp }
+}

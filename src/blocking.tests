@@ -1,0 +1,36 @@
+import ./samples { Template, one_digit_each }
+
+fn blockage(past: Str, template: Str = one_digit_each) -> Text? {
+  target = samples.target(template)
+  Blockage { next, recorded } = try find(target, history.parse(past, [target]))
+  "{next.version} as {next.stamp}, by {recorded.version} as {recorded.stamp}"
+}
+
+test "the next version is blocked unless its stamp is above the recorded one" {
+  expect blockage("1.0.0+a t=10189") is none
+  expect blockage("1.0.0+a t=10190") == "1.0.1 as 10190, by 1.0.0+a as 10190"
+  expect blockage("1.0.0-rc.1+a t=10090") == "1.0.0 as 10090, by 1.0.0-rc.1+a as 10090"
+}
+
+test "the latest release needn't be last or have a stamp, but has to have shipped" {
+  expect blockage("2.0.0-beta.1\n3.0.0 t=-\n1.0.0 t=25000") == "2.0.0 as 20090, by 1.0.0 as 25000"
+  expect blockage("3.0.0 t=-\n3.0.0+b\n1.0.0 t=25000") is none
+  expect blockage("1.0.0 t=-") is none
+}
+
+test "the highest recorded stamp is named, and on a tie the first line's" {
+  expect blockage("1.0.0 t=50000\n1.2.0 t=60000\n1.1.0 t=60000\n1.3.0 t=60000")
+    == "1.3.1 as 13190, by 1.2.0 as 60000"
+}
+
+test "a stamp that the template gives its own release blocks nothing" {
+  expect blockage(each("1.0.0", "1.0.0 t=1.9.0"), Template.lossy.text) is none
+  expect blockage("1.0.0 t=1.9.0\n0.10.0 t=1.9.0", Template.lossy.text)
+    == "1.0.1 as 1.9.0, by 0.10.0 as 1.9.0"
+}
+
+test "nothing is blocked if there's no next version, or the template refuses it" {
+  expect blockage("1.0.9 t=99999") is none
+  expect blockage("1.0.{Int.max_value()} t=5", `{major:1d}`) is none
+  expect blockage("1.0.{Int.max_value()}-rc t=5", `{major:1d}`) is not none
+}
