@@ -239,6 +239,39 @@ test "audit fails if a recorded stamp blocks the next version" with scenarios {
   })
 }
 
+test "audit refuses a recorded stamp above the max, in the history's order" with scenarios {
+  with_tool(() => {
+    past = "1.1.0 windows=1.1.0.65536\n1.0.0-dev.1\n1.0.0 windows=1.0.0.65535\n1.2.0\n"
+    expect audit_for("windows", past) == faulted("""
+      windows: 4 releases, 0 collisions, 0 reversed pairs, 2 refused
+        refused: 1.1.0, as its recorded stamp 1.1.0.65536 is above the max of 65535
+        refused: 1.0.0-dev.1, as the stage dev has no rank
+        field   limit  highest     left  set by
+        major   65535        1    65534  1.1.0
+        minor   65535        2    65533  1.2.0
+        patch   65535        0    65535
+        stage       9        9  6 ranks
+        number    999        1      998  1.0.0-dev.1
+      """)
+  })
+}
+
+test "a stamp above the max is still compared with the others" with scenarios {
+  with_tool(() => {
+    past = "1.0.0 android=9100000000\n1.1.0\n"
+    expect audit_for("android", past).stdout.cut_text("\n  field").0 == """
+      android: 2 releases, 0 collisions, 1 reversed pair, 1 refused
+        reversed: 1.0.0 is before 1.1.0, but 9100000000 is above 10100900
+        refused: 1.0.0, as its recorded stamp 9100000000 is above the max of 2100000000
+        blocked: the next version, 1.1.1, would be 10101900, which isn't above 9100000000, recorded for 1.0.0
+      """
+    expect run_command("approve 2.0.0 - -t targets", input: past)
+      == refused(["android: 20000900 isn't above 9100000000, from the earlier 1.0.0"])
+    expect run_command("approve 0.9.0 - -t targets --only android", input: past)
+      == printed("900900")
+  })
+}
+
 fn in_world(world: World, scene: fn()) {
   scenarios.run(main, autostart: false, () => {
     write_file("targets", world.targets_file())
