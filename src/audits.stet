@@ -92,6 +92,15 @@ pub fn audit(target: Target, releases: [Release]) -> Audit {
     == (is_faultless(releases, target) and not blocking.is_blocked(releases, target))
   claim result.blockage == blocking.find(target, releases)
 
+  // It never passes a stamp that the platform wouldn't take, wherever that came from.
+  claim if result.is_clean() and target.max is some(allowed) {
+    every release in releases {
+      if release.standing(target) is :shipped(stamp) {
+        every number in stamp.numbers { number <= allowed }
+      }
+    }
+  }
+
   // No release is missed, made up or listed twice.
   claim is_permutation(result.shipments, shipments_in(releases, target))
   claim result.unstamped == unstamped_in(releases, target)

@@ -1,6 +1,6 @@
 // A plain model of targets and histories, written from README.md. It writes the files that the
 // command reads, and works out the answers with none of the command's code.
-import ./samples { SmallVersion }
+import ./samples { Bit, SmallVersion }
 
 pub table Width | text: Str | size: Int {
   digit         | "1d"      | 10
@@ -16,7 +16,7 @@ pub type Small = Int where 0 <= it <= 3
 // How a template has one Part. Those with the same place stay in their usual order.
 pub data Slot { place: Small, width: Width, follows_dot: Bool, is_kept: Bool }
 
-pub data Target { slots: [Slot; 6], ranks: [Small; 3] }
+pub data Target { slots: [Slot; 6], ranks: [Small; 3], has_max: Bool }
 
 const stages: List<Text> = ["alpha", "dev", "rc"]
 
@@ -40,6 +40,12 @@ fn Target.rank(self, stage: Str) -> Int? {
   if @parts().has(:stage) and rank < @final_rank() { rank } else { none }
 }
 
+// The largest number that the template can make, which is the lowest max that it may have.
+fn Target.ceiling(self) -> Int {
+  limits = Part.all.map(part => if part == :seven { 7 } else { @slot(part).width.size - 1 })
+  @pack(limits)?.max() else panic("expected the limits to fit")
+}
+
 pub fn Target.line(self, name: Str) -> Text {
   var line = "{name} "
   for at, part in @parts() {
@@ -47,6 +53,7 @@ pub fn Target.line(self, name: Str) -> Text {
     line += if part == :seven { "07" } else { "\{{part}:{@slot(part).width.text}}" }
   }
 
+  if @has_max { line += " max={@ceiling()}" }
   if @parts().has(:stage) { line += " final={@final_rank()}" }
   for stage in stages {
     if @rank(stage) is some(rank) { line += " {stage}={rank}" }
@@ -84,8 +91,8 @@ fn Target.pack(self, values: [Int]) -> List<Int>? {
 pub fn dotted(numbers: [Int]) -> Text { numbers.map(number => "{number}").join(".") }
 
 // What a line of the history says about one target. A stamp that's made by hand has the same value
-// in each of its numbers.
-pub type Record = nothing | skipped | by_hand(Small)
+// in each of its numbers. A high one has one number at the target's ceiling, or just over it.
+pub type Record = nothing | skipped | by_hand(Small) | high(place: Small, over: Bit)
 
 pub data Line { version: SmallVersion, records: [Record; 2] }
 
@@ -98,6 +105,12 @@ pub const target_names: List<Text> = ["first", "second"]
 
 fn Target.stamp_by_hand(self, value: Int) -> List<Int> {
   List.filled(1 + @parts()[1..].count(part => @slot(part).follows_dot), value)
+}
+
+fn Target.high_stamp(self, place: Small, over: Bit) -> List<Int> {
+  var numbers = @stamp_by_hand(0)
+  numbers[place % numbers.size] = @ceiling() + over
+  numbers
 }
 
 pub fn World.targets_file(self) -> Text {
@@ -113,6 +126,7 @@ pub fn World.history_file(self) -> Text {
         :nothing => ""
         :skipped => " {name}=-"
         :by_hand(value) => " {name}={dotted(@targets[at].stamp_by_hand(value))}"
+        :high(place, over) => " {name}={dotted(@targets[at].high_stamp(place, over))}"
       }
     }
 
@@ -128,6 +142,8 @@ pub fn World.shipped_to(self, at: Int) -> List<Shipped> {
     :skipped => none
     :by_hand(value) =>
       some(Shipped { version: line.version, stamp: @targets[at].stamp_by_hand(value) })
+    :high(place, over) =>
+      some(Shipped { version: line.version, stamp: @targets[at].high_stamp(place, over) })
   })
 }
 
@@ -150,6 +166,10 @@ pub fn World.faults(self, at: Int) -> List<Text> {
     low = a.stamp else {
       faults.push("refused: {a.version.written()}")
       continue
+    }
+
+    if @targets[at].has_max and low.any(number => number > @targets[at].ceiling()) {
+      faults.push("refused: {a.version.written()}")
     }
 
     for b in @shipped_to(at) {
