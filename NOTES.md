@@ -6,9 +6,6 @@
 - **Should an audit look further when the template refuses the next patch?** It doesn't, as the
   owner asked. So with the example targets, `4.1.99 android=2024070101` passes, though 4.2.0 and
   5.0.0 are refused. It could try the next minor, and then the next major.
-- **Is a recorded stamp above `max=` a mistake?** We assume that it shipped under an older limit.
-  So a typo such as `android=9100000000` on the latest release passes an audit, and shows only when
-  the next approval is refused. The line could be refused instead.
 
 ## Rules that must always hold
 1. A prerelease sorts before its final release, both as a version and as a stamp.
@@ -24,7 +21,8 @@
 10. An old release with no known stamp blocks approval for that target, until the history says which
     stamp it had, or that it never shipped there.
 11. Nothing is approved against an empty history without `--first`, or against any other with it.
-12. An audit never passes a target with a recorded stamp that blocks its next version.
+12. An audit never passes a target with a recorded stamp that's above its max, or that blocks its
+    next version.
 
 ## Other rules
 - A version may start with a `v`, which isn't printed. Its numbers, and a stamp's, are below 2^63.

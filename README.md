@@ -33,7 +33,7 @@ Build it with `stet release -o out/stamp`, and put out/ on your PATH.
 | `translate VERSION` | Each target's stamp |
 | `decode TARGET STAMP` | Every version with that stamp, with `x` for a number that the template leaves out |
 | `approve VERSION HISTORY` | Each target's stamp, if it's new and keeps its order against every release |
-| `audit HISTORY` | Collisions, reversed pairs, releases that have no stamp, a blocked next version, and each field's room. The stage's room is the unused ranks below final |
+| `audit HISTORY` | Collisions, reversed pairs, refused releases, a blocked next version, and each field's room. The stage's room is the unused ranks below final |
 
 `translate` and `approve` print no stamps if any target refuses. With `--only NAME` they use one
 target, and print its bare stamp. The exit code is 0 for success, 1 for a refusal or an audit that
@@ -69,6 +69,10 @@ For a real first release, pass `approve --first`. That exits with 2 on any other
 can't be left in a script. A line such as `1.0.0 android=-` is an entry.
 
 ## Audits
+An audit lists a release as refused if it has no stamp, or if any number in its recorded stamp is
+above `max=`. Those lines come in the history's order. A stamp above the max is still compared with
+the others, by `audit` and by `approve`.
+
 An audit fails with a `blocked:` line if a recorded stamp is in the way of the next version. That
 version follows the latest release that isn't marked `-`: it's a prerelease's final release, or else
 the next patch. Its stamp has to be above every recorded one, apart from those that the template
@@ -95,8 +99,8 @@ return, and translating is also proved never to crash or overflow.
 **Stamps**
 - A version gets a stamp exactly when its values fit their fields, and it's final or is a ranked
   stage with at most one number. No value is cut short or carried into another.
-- No number in a translated stamp is above the target's `max=`. A history's recorded stamps aren't
-  held to it.
+- No number in a translated stamp is above the target's `max=`. An audit never passes a recorded
+  stamp with such a number.
 - If a prerelease gets a stamp, its final release gets a higher one.
 - Build metadata never changes a stamp.
 - Decoding finds every version that the template gives the stamp, and no other, whatever number
@@ -110,7 +114,7 @@ return, and translating is also proved never to crash or overflow.
   against any other if it was.
 - An audit finds every pair of lines whose stamps tie or are reversed against their versions'
   order, each once, and no other pair. So a release that's on two lines has its faults listed
-  twice. It lists just the shipped releases that have no stamp.
+  twice. It refuses just the shipped releases that have no stamp, or one above the max.
 - An audit finds the next version blocked exactly when it is, by the rule under Audits, and names
   the highest stamp in its way. `approve` would refuse that version.
 - An audit passes exactly when it has none of those faults, and `audit` passes only if each chosen

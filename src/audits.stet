@@ -2,25 +2,36 @@
 part proofs/audits
 
 import ./blocking { Blockage }
-import ./history { Release, Shipment }
-import ./stamps { Refusal }
+import ./history { Release, Shipment, Standing }
+import ./stamps { Refusal, Stamp }
 import ./targets { Target }
 import ./versions { Version }
 
-pub data Unstamped { version: Version, refusal: Refusal }
+pub data Refused { version: Version, reason: Reason }
+pub type Reason = unstamped(Refusal) | above_max(stamp: Stamp, max: Int)
+
+pub Reason is Shown {
+  fn text(self) -> Text {
+    match self {
+      :unstamped(refusal) => "{refusal}"
+      :above_max(stamp, max) => "its recorded stamp {stamp} is above the max of {max}"
+    }
+  }
+}
 
 // Two shipments, by position, of which the later version doesn't have the higher stamp.
 pub data Conflict { earlier: Size, later: Size }
 
 pub data Audit {
+  release_count: Size,
   shipments: List<Shipment>,
   conflicts: List<Conflict>,
-  unstamped: List<Unstamped>,
+  refused: List<Refused>,
   blockage: Blockage?,
 }
 
 pub fn Audit.is_clean(self) -> Bool {
-  @conflicts.is_empty() and @unstamped.is_empty() and @blockage is none
+  @conflicts.is_empty() and @refused.is_empty() and @blockage is none
 }
 
 // Any other conflict is a reversed pair.
@@ -65,17 +76,23 @@ spec fn shipments_in(releases: [Release], target: Target) -> List<Shipment> {
   })
 }
 
-spec fn unstamped_in(releases: [Release], target: Target) -> List<Unstamped> {
-  releases.filter_map(release => match release.standing(target) {
-    :unknown(refusal) => some(Unstamped { version: release.version, refusal })
-    :not_shipped | :shipped(_) => none
-  })
+spec fn refused_in(releases: [Release], target: Target) -> List<Refused> {
+  releases.filter_map(
+    release => reason_to_refuse(release.standing(target), target)
+      .map(reason => Refused { version: release.version, reason })
+  )
 }
 
-// True if every release that shipped has a known stamp, and a later version always has a higher
-// one.
+spec fn is_within_max(stamp: Stamp, target: Target) -> Bool {
+  if target.max is some(allowed) {
+    every number in stamp.numbers { number <= allowed }
+  }
+}
+
+// True if every release that shipped has a known stamp within the max, and a later version always
+// has a higher one.
 spec fn is_faultless(releases: [Release], target: Target) -> Bool {
-  every release in releases { release.standing(target) is not :unknown(_) }
+  every release in releases { reason_to_refuse(release.standing(target), target) is none }
     and every a in releases {
       every b in releases {
         if a.standing(target) is :shipped(low)
@@ -103,7 +120,7 @@ pub fn audit(target: Target, releases: [Release]) -> Audit {
 
   // No release is missed, made up or listed twice.
   claim is_permutation(result.shipments, shipments_in(releases, target))
-  claim result.unstamped == unstamped_in(releases, target)
+  claim result.refused == refused_in(releases, target)
   claim every release in releases {
     if release.standing(target) is :shipped(stamp) {
       result.shipments.has(Shipment { version: release.version, stamp })
@@ -114,15 +131,15 @@ pub fn audit(target: Target, releases: [Release]) -> Audit {
   claim misses_none(result.conflicts, result.shipments, result.shipments.size)
   claim has_no_repeats(result.conflicts)
 
-  var shipments = List<Shipment>(), unstamped = List<Unstamped>()
+  var shipments = List<Shipment>(), refused = List<Refused>()
   for at, release in releases {
     invariant shipments == shipments_in(releases[..at], target)
-    invariant unstamped == unstamped_in(releases[..at], target)
+    invariant refused == refused_in(releases[..at], target)
 
-    match release.standing(target) {
-      :shipped(stamp) => shipments.push(Shipment { version: release.version, stamp })
-      :unknown(refusal) => unstamped.push(Unstamped { version: release.version, refusal })
-      :not_shipped => {}
+    standing = release.standing(target)
+    if standing is :shipped(stamp) { shipments.push(Shipment { version: release.version, stamp }) }
+    if reason_to_refuse(standing, target) is some(reason) {
+      refused.push(Refused { version: release.version, reason })
     }
   }
 
@@ -131,7 +148,25 @@ pub fn audit(target: Target, releases: [Release]) -> Audit {
   conflicts = find_conflicts(shipments)
   proof no_conflicts_means_in_order(conflicts, shipments)
   proof faults_are_in_the_lists(releases, target, shipments)
-  Audit { shipments, conflicts, unstamped, blockage: blocking.find(target, releases) }
+  release_count = releases.count(release => release.has_shipped(target))
+  Audit { release_count, shipments, conflicts, refused, blockage: blocking.find(target, releases) }
+}
+
+fn reason_to_refuse(standing: Standing, target: Target) -> Reason? {
+  claim match standing {
+    :not_shipped => result is none
+    :unknown(refusal) => result == :unstamped(refusal)
+    :shipped(stamp) => (result is none) == is_within_max(stamp, target)
+  }
+
+  match standing {
+    :not_shipped => none
+    :unknown(refusal) => :unstamped(refusal)
+    :shipped(stamp) => {
+      max = try target.max
+      if stamp.numbers.any(number => number > max) { :above_max(stamp, max) } else { none }
+    }
+  }
 }
 
 fn sorts_before(a: Shipment, b: Shipment) -> Bool {

@@ -46,16 +46,14 @@ fn stamp_with_fields(target: Target, version: Version) -> Text {
 pub fn write_audit<E>(target: Target, audit: Audit, write: fn([u8]) fails E) {
   collisions = audit.conflicts.count(conflict => audit.is_collision(conflict))
   counts = [
-    (audit.shipments.size + audit.unstamped.size).with_noun("release", "releases"),
+    audit.release_count.with_noun("release", "releases"),
     collisions.with_noun("collision", "collisions"),
     (audit.conflicts.size - collisions).with_noun("reversed pair", "reversed pairs"),
-    "{audit.unstamped.size.with_commas()} refused",
+    "{audit.refused.size.with_commas()} refused",
   ]
   write("{target.name}: {counts.join(", ")}\n")
   for conflict in audit.conflicts { write("  {describe_conflict(audit, conflict)}\n") }
-  for release in audit.unstamped {
-    write("  refused: {release.version}, as {release.refusal}\n")
-  }
+  for release in audit.refused { write("  refused: {release.version}, as {release.reason}\n") }
 
   if audit.blockage is some(blockage) { write("  {describe_blockage(blockage)}\n") }
 }

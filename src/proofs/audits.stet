@@ -19,10 +19,10 @@ proof fn faults_are_in_the_lists(releases: [Release], target: Target, shipments:
   require is_permutation(shipments, shipments_in(releases, target))
 
   claim is_faultless(releases, target)
-    == (unstamped_in(releases, target).size == 0 and are_in_order(shipments))
+    == (refused_in(releases, target).size == 0 and are_in_order(shipments))
 
-  prove (unstamped_in(releases, target).size == 0)
-    == every release in releases { release.standing(target) is not :unknown(_) }
+  prove (refused_in(releases, target).size == 0)
+    == every release in releases { reason_to_refuse(release.standing(target), target) is none }
 }
 
 proof fn shipments_can_be_sorted(shipments: [Shipment]) {
