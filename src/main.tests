@@ -272,6 +272,46 @@ test "a stamp above the max is still compared with the others" with scenarios {
   })
 }
 
+test "audit counts releases, and reports the lines that share a stamp once" with scenarios {
+  past = """
+    4.1.0-rc.0+b
+    4.1.0-rc
+    v4.1.0-rc.0
+    4.1.0-rc.0+a android=40100300
+    4.1.0-rc.1
+    4.1.0-rc.1+again android=40100900
+    """
+  with_tool(() => {
+    expect audit_for("android", "4.1.0-rc\n4.1.0-rc.0\n4.1.0-rc.0").stdout.lines()[0]
+      == "android: 2 releases, 1 collision, 0 reversed pairs, 0 refused"
+    expect audit_for("android", past) == faulted("""
+      android: 3 releases, 1 collision, 0 reversed pairs, 0 refused
+        collision: 4.1.0-rc and 4.1.0-rc.0+b are both 40100300
+        blocked: the next version, 4.1.0, would be 40100900, which isn't above 40100900, recorded for 4.1.0-rc.1+again
+        field   limit  highest     left  set by
+        major     209        4      205  4.1.0-rc.0+b
+        minor      99        1       98  4.1.0-rc.0+b
+        patch      99        0       99
+        stage       9        9  6 ranks
+        number     99        1       98  4.1.0-rc.1
+      """)
+  })
+}
+
+test "a rebuild with another stamp is the same release, and no fault" with scenarios {
+  with_tool(() => {
+    expect audit_for("android", "4.0.0\n4.1.0+a\n4.1.0+b android=40100901\n") == printed("""
+      android: 2 releases, 0 collisions, 0 reversed pairs, 0 refused
+        field   limit  highest     left  set by
+        major     209        4      205  4.0.0
+        minor      99        1       98  4.1.0+a
+        patch      99        0       99
+        stage       9        9  6 ranks
+        number     99        0       99
+      """)
+  })
+}
+
 fn in_world(world: World, scene: fn()) {
   scenarios.run(main, autostart: false, () => {
     write_file("targets", world.targets_file())
