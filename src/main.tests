@@ -366,7 +366,7 @@ test "audit agrees with the model" (world: World) with scenarios {
     for at, section in sections {
       faults = world.faults(at)
       counts = [
-        world.shipped_to(at).size.with_noun("release", "releases"),
+        world.release_count(at).with_noun("release", "releases"),
         faults.count(fault => fault.starts_with("collision")).with_noun("collision", "collisions"),
         faults
           .count(fault => fault.starts_with("reversed"))
@@ -378,6 +378,22 @@ test "audit agrees with the model" (world: World) with scenarios {
       expect rows[0] == "{target_names[at]}: {counts.join(", ")}"
       expect rows[1..].map(row => "{row.trim().cut_text(", as ").0}").sorted() == faults
     }
+  })
+}
+
+test "repeating lines later in a history never changes its audit" (world: World, picks: List<u8>)
+    with scenarios {
+  in_world(world, () => {
+    past = world.history_file()
+    entries = past.lines()
+    repeats = if entries.is_empty() {
+      ""
+    } else {
+      picks.map(pick => entries[pick % entries.size]).join("\n")
+    }
+
+    expect run_command("audit - -t targets", input: past + repeats)
+      == run_command("audit history -t targets")
   })
 }
 

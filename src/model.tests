@@ -159,10 +159,27 @@ pub fn World.approved_stamp(self, at: Int, version: SmallVersion) -> List<Int>? 
   stamp
 }
 
+pub fn World.release_count(self, at: Int) -> Int {
+  Set.of(@shipped_to(at).map(past => past.version.position())).size
+}
+
+// Of a release's lines that have the same stamp, or none, an audit reports the first.
+fn World.reported(self, at: Int) -> List<Shipped> {
+  var kept = List<Shipped>()
+  for past in @shipped_to(at) {
+    place = past.version.position()
+    if not kept.any(first => first.version.position() == place and first.stamp == past.stamp) {
+      kept.push(past)
+    }
+  }
+
+  kept
+}
+
 // The lines that an audit prints for its faults, sorted, and without the reasons for refusals.
 pub fn World.faults(self, at: Int) -> List<Text> {
   var faults = List<Text>()
-  for a in @shipped_to(at) {
+  for a in @reported(at) {
     low = a.stamp else {
       faults.push("refused: {a.version.written()}")
       continue
@@ -172,7 +189,7 @@ pub fn World.faults(self, at: Int) -> List<Text> {
       faults.push("refused: {a.version.written()}")
     }
 
-    for b in @shipped_to(at) {
+    for b in @reported(at) {
       high = b.stamp else continue
       if a.version.position() >= b.version.position() { continue }
       (earlier, later) = (a.version.written(), b.version.written())
