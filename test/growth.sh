@@ -3,7 +3,8 @@
 # share a version or a stamp. Each takes under a second, and minutes if every pair is compared.
 set -eu
 
-echo 'store {major:7d}{minor:7d}' > targets
+# The patch outweighs the digits that tell rebuilds apart, so they don't block the next version.
+echo 'store {major:7d}{patch:1d}{minor:6d}' > targets
 
 for version_count in 400000 2; do
   for order in rising falling shuffled; do
