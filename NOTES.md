@@ -1,8 +1,6 @@
 # Notes
 
 ## Open questions
-- **Should an audit count each rebuild?** It counts each line, and passes a history in which
-  rebuilds shipped with different stamps.
 - **Should an audit look further when the template refuses the next patch?** It doesn't, as the
   owner asked. So with the example targets, `4.1.99 android=2024070101` passes, though 4.2.0 and
   5.0.0 are refused. It could try the next minor, and then the next major.
@@ -23,6 +21,7 @@
 11. Nothing is approved against an empty history without `--first`, or against any other with it.
 12. An audit never passes a target with a recorded stamp that's above its max, or that blocks its
     next version.
+13. Repeating a line later in a history never changes an audit's report.
 
 ## Other rules
 - A version may start with a `v`, which isn't printed. Its numbers, and a stamp's, are below 2^63.
@@ -35,6 +34,9 @@
 - An option that's given twice stops the command.
 - In both files, a line ends at LF, CR LF, CR, U+0085, U+2028 or U+2029, and so does its comment.
 - A history line that can't be read, or that names an unknown target, stops the command.
+- An audit passes over a line that's marked `-` for the target, even when it picks a spelling.
+- A release is refused once for having no stamp, and once for each different stamp above the max. So
+  there can be more refused lines than releases.
 - `explain` exits with 0 even if it shows that a target refuses the version.
 - Conflicts among past releases don't block the approval of a stamp that's in order with them all.
   A refusal gives the first objection for each target.

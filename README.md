@@ -69,6 +69,11 @@ For a real first release, pass `approve --first`. That exits with 2 on any other
 can't be left in a script. A line such as `1.0.0 android=-` is an entry.
 
 ## Audits
+Lines whose versions differ at most in build metadata are one release. For each target, those of its
+lines that have the same stamp, or none, are reported once, under the first one's spelling. A rebuild
+with a different stamp is no fault, and each of its stamps is checked against every other release.
+The three counts of faults match the lines listed.
+
 An audit lists a release as refused if it has no stamp, or if any number in its recorded stamp is
 above `max=`. Those lines come in the history's order. A stamp above the max is still compared with
 the others, by `audit` and by `approve`.
@@ -112,9 +117,10 @@ return, and translating is also proved never to crash or overflow.
   approved the given version against the whole history, and prints no stamp if one objects.
 - An empty history is never audited. Nothing is approved against one unless `--first` was given, or
   against any other if it was.
-- An audit finds every pair of lines whose stamps tie or are reversed against their versions'
-  order, each once, and no other pair. So a release that's on two lines has its faults listed
-  twice. It refuses just the shipped releases that have no stamp, or one above the max.
+- An audit finds every pair of stamps that tie or are reversed against their releases' order, and no
+  other pair. It refuses just the shipped releases that have no stamp, or one above the max, in the
+  history's order. Each fault is found once, however many lines a release has with that stamp, or
+  with none, and under the first one's spelling.
 - An audit finds the next version blocked exactly when it is, by the rule under Audits, and names
   the highest stamp in its way. `approve` would refuse that version.
 - An audit passes exactly when it has none of those faults, and `audit` passes only if each chosen
@@ -130,6 +136,7 @@ The rest is only tested:
 - Reading the command line, and passing its `-t` and `--only` on to the choice of targets.
 - Reading a stamp, and spelling stamps and decoded versions.
 - Telling collisions from reversed pairs, the reason that's given for a refusal, and measuring room.
+- Counting releases, and that a repeated line leaves the whole report as it was.
 - Which release a `blocked:` line names, if several have the highest stamp.
 - The text that's printed, including that it has the approved stamps, and the exit codes.
 

@@ -83,6 +83,34 @@ spec fn refused_in(releases: [Release], target: Target) -> List<Refused> {
   )
 }
 
+// Lines with the same key are reported once.
+fn shipment_key(shipment: Shipment) -> (Version, Stamp) {
+  (shipment.version.without_build(), shipment.stamp)
+}
+
+fn refusal_key(refused: Refused) -> (Version, Reason) {
+  (refused.version.without_build(), refused.reason)
+}
+
+spec fn has_first_of_each(kept: [Shipment], all: [Shipment]) -> Bool {
+  kept.all_distinct(shipment_key)
+    and every shipment in all {
+      any first in kept { shipment_key(first) == shipment_key(shipment) }
+    }
+    and every first in kept {
+      all.first_where(shipment => shipment_key(shipment) == shipment_key(first)) == first
+    }
+}
+
+spec fn without_repeats(all: [Refused]) -> List<Refused> {
+  claim (result.size == 0) == (all.size == 0)
+
+  last = all.last() else return []
+  earlier = all[..all.size - 1]
+  is_repeat = any other in earlier { refusal_key(other) == refusal_key(last) }
+  if is_repeat { without_repeats(earlier) } else { without_repeats(earlier) + [last] }
+}
+
 spec fn is_within_max(stamp: Stamp, target: Target) -> Bool {
   if target.max is some(allowed) {
     every number in stamp.numbers { number <= allowed }
@@ -118,14 +146,9 @@ pub fn audit(target: Target, releases: [Release]) -> Audit {
     }
   }
 
-  // No release is missed, made up or listed twice.
-  claim is_permutation(result.shipments, shipments_in(releases, target))
-  claim result.refused == refused_in(releases, target)
-  claim every release in releases {
-    if release.standing(target) is :shipped(stamp) {
-      result.shipments.has(Shipment { version: release.version, stamp })
-    }
-  }
+  // Each of a release's stamps, and each reason to refuse it, is listed once, from its first line.
+  claim has_first_of_each(result.shipments, shipments_in(releases, target))
+  claim result.refused == without_repeats(refused_in(releases, target))
 
   claim are_all_real(result.conflicts, result.shipments)
   claim misses_none(result.conflicts, result.shipments, result.shipments.size)
@@ -143,12 +166,12 @@ pub fn audit(target: Target, releases: [Release]) -> Audit {
     }
   }
 
-  proof shipments_can_be_sorted(shipments)
-  shipments.sort_with(sorts_before)
+  shipments = first_shipments(shipments)
+  refused = first_refusals(refused)
   conflicts = find_conflicts(shipments)
   proof no_conflicts_means_in_order(conflicts, shipments)
   proof faults_are_in_the_lists(releases, target, shipments)
-  release_count = releases.count(release => release.has_shipped(target))
+  release_count = count_releases(shipments, refused)
   Audit { release_count, shipments, conflicts, refused, blockage: blocking.find(target, releases) }
 }
 
@@ -167,6 +190,42 @@ fn reason_to_refuse(standing: Standing, target: Target) -> Reason? {
       if stamp.numbers.any(number => number > max) { :above_max(stamp, max) } else { none }
     }
   }
+}
+
+// The sort is stable, so the first line of each kind is the one that's kept.
+fn first_shipments(take all: List<Shipment>) -> List<Shipment> {
+  claim result.sorted(sorts_before)
+  claim has_first_of_each(result, old all)
+
+  proof shipments_can_be_sorted(all)
+  all.sort_with(sorts_before)
+  proof sorting_keeps_the_firsts(all, old all)
+  proof dedup_keeps_the_firsts(all)
+  all.dedup_by(shipment_key)
+  all
+}
+
+fn first_refusals(all: [Refused]) -> List<Refused> {
+  claim result == without_repeats(all)
+
+  var firsts = List<Refused>(), seen = Set<(Version, Reason)>()
+  for at, refused in all {
+    invariant firsts == without_repeats(all[..at])
+    invariant every key: (Version, Reason) {
+      seen.has(key) == any other in all[..at] { refusal_key(other) == key }
+    }
+
+    if seen.add(refusal_key(refused)) { firsts.push(refused) }
+  }
+
+  firsts
+}
+
+// A release may be in both lists. Its shipments are side by side.
+fn count_releases(shipments: [Shipment], refused: [Refused]) -> Size {
+  counted = Set.of(refused.map(release => release.version.without_build()))
+  by_release = shipments.chunks_by(shipment => shipment.version.without_build())
+  counted.size + by_release.count(builds => not counted.has(builds[0].version.without_build()))
 }
 
 fn sorts_before(a: Shipment, b: Shipment) -> Bool {

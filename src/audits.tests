@@ -7,12 +7,13 @@ test "an audit finds what comparing every pair does" (
 ) {
   target = samples.target(template.text)
   releases = smalls.map(small => Release { version: small.version() })
-  numbers = releases.map(release => stamps.translate(target, release.version).numbers)
+  firsts = smalls.group_by(small => small.position()).values().map(builds => builds[0])
+  numbers = firsts.map(small => stamps.translate(target, small.version()).numbers)
   var expected = List<Text>()
-  for i, a in releases {
-    for j, b in releases {
-      if smalls[i].position() < smalls[j].position() and numbers[i] >= numbers[j] {
-        expected.push("{a.version} {b.version} {numbers[i] == numbers[j]}")
+  for i, a in firsts {
+    for j, b in firsts {
+      if a.position() < b.position() and numbers[i] >= numbers[j] {
+        expected.push("{a.written()} {b.written()} {numbers[i] == numbers[j]}")
       }
     }
   }
@@ -26,7 +27,7 @@ test "an audit finds what comparing every pair does" (
   expect reported.sorted() == expected.sorted()
 }
 
-test "each line of a history is audited by itself, even a rebuild" {
+test "each of a release's stamps is checked against the other releases" {
   target = samples.target(samples.one_digit_each)
   rebuilds = "1.0.0+a t=5\n1.0.0+b t=7\n"
   expect audit(target, history.parse(rebuilds + "1.0.1 t=8", [target])).is_clean()
@@ -34,6 +35,22 @@ test "each line of a history is audited by itself, even a rebuild" {
     expect audit(target, history.parse(rebuilds + "1.0.1 t={stamp}", [target])).conflicts.size
       == count
   }
+}
+
+test "a release is refused once for having no stamp, and once for each stamp above the max" {
+  target = samples.target("{samples.one_digit_each} max=99999")
+  past = """
+    1.10.0+a t=-
+    1.10.0+b t=100001
+    1.10.0+c
+    1.10.0+d t=100000
+    1.10.0+e t=100001
+    1.10.0+f t=5
+    1.10.0
+    """
+  found = audit(target, history.parse(past, [target]))
+  expect found.release_count == 1
+  expect found.refused.map(refused => refused.version.build) == ["b", "c", "d"]
 }
 
 test "a new version is approved exactly when the audit would stay clean" (

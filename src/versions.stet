@@ -36,6 +36,9 @@ pub fn Version.final_release(self) -> Version {
   Version { major: @major, minor: @minor, patch: @patch }
 }
 
+// Versions that differ at most in build metadata are one release.
+pub fn Version.without_build(self) -> Version { Version { ..self, build: "" } }
+
 // Splits a prerelease such as rc.3, or rc, whose number is 0. It's none for any other shape.
 pub fn Version.stage_and_number(self) -> (Str, Natural)? {
   match @prerelease {

@@ -7,6 +7,7 @@ set -eu
 echo 'store {major:7d}{patch:1d}{minor:6d}' > targets
 
 for version_count in 400000 2; do
+  if [ "$version_count" = 2 ]; then releases='2 releases'; else releases='400,000 releases'; fi
   for order in rising falling shuffled; do
     for stamps_per_version in 400000 3 1; do
       echo "$version_count versions, $order, with up to $stamps_per_version stamps each"
@@ -18,7 +19,7 @@ for version_count in 400000 2; do
       }' > history
 
       timeout 20 "$PROGRAM" audit history -t targets > out
-      test "$(head -n 1 out)" = 'store: 400,000 releases, 0 collisions, 0 reversed pairs, 0 refused'
+      test "$(head -n 1 out)" = "store: $releases, 0 collisions, 0 reversed pairs, 0 refused"
       test "$(timeout 20 "$PROGRAM" approve 400000.0.0 history -t targets)" = store=4000000000000
     done
   done

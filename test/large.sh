@@ -26,4 +26,14 @@ test "$("$PROGRAM" audit history -t targets | grep -c 'collision:')" = 499500
 # These take under a second, and minutes if every pair of them is compared.
 awk 'BEGIN { for (n = 0; n < 500000; n++) print "1.0.0+" n }' > history
 timeout 20 "$PROGRAM" audit history -t targets > out
-test "$(head -n 1 out)" = 'store: 500,000 releases, 0 collisions, 0 reversed pairs, 0 refused'
+test "$(head -n 1 out)" = 'store: 1 release, 0 collisions, 0 reversed pairs, 0 refused'
+
+# A fault is found once, however many lines its releases are on.
+awk 'BEGIN { for (n = 0; n < 150000; n++) print "1.0.0+" n "\n1.0.1+" n "\n1.0.1-rc+" n }' > history
+timeout 20 "$PROGRAM" audit history -t targets > out || test $? = 1
+test "$(head -n 1 out)" = 'store: 3 releases, 1 collision, 0 reversed pairs, 1 refused'
+
+# Nor are the refused releases compared with each other.
+awk 'BEGIN { for (n = 0; n < 400000; n++) print "1.0." n "-rc" }' > history
+timeout 20 "$PROGRAM" audit history -t targets > out || test $? = 1
+test "$(head -n 1 out)" = 'store: 400,000 releases, 0 collisions, 0 reversed pairs, 400,000 refused'

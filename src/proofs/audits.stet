@@ -16,7 +16,7 @@ proof fn no_conflicts_means_in_order(conflicts: [Conflict], shipments: [Shipment
 }
 
 proof fn faults_are_in_the_lists(releases: [Release], target: Target, shipments: [Shipment]) {
-  require is_permutation(shipments, shipments_in(releases, target))
+  require has_first_of_each(shipments, shipments_in(releases, target))
 
   claim is_faultless(releases, target)
     == (refused_in(releases, target).size == 0 and are_in_order(shipments))
@@ -27,4 +27,31 @@ proof fn faults_are_in_the_lists(releases: [Release], target: Target, shipments:
 
 proof fn shipments_can_be_sorted(shipments: [Shipment]) {
   claim is_strict_weak_order(shipments, sorts_before)
+}
+
+proof fn sorting_keeps_the_firsts(sorted: [Shipment], all: [Shipment]) {
+  require keeps_ties(sorted, all, sorts_before)
+
+  claim every one in sorted {
+    sorted.first_where(other => shipment_key(other) == shipment_key(one))
+      == all.first_where(other => shipment_key(other) == shipment_key(one))
+  }
+}
+
+proof fn dedup_keeps_the_firsts(sorted: [Shipment]) {
+  require sorted.sorted(sorts_before)
+
+  claim has_first_of_each(sorted.deduped_by(shipment_key), sorted)
+
+  if sorted.size > 1 {
+    last = sorted.size - 1
+    dedup_keeps_the_firsts(sorted[..last])
+
+    // Shipments with the same key are side by side.
+    prove every i in 0..last {
+      if shipment_key(sorted[i]) == shipment_key(sorted[last]) {
+        shipment_key(sorted[last - 1]) == shipment_key(sorted[last])
+      }
+    }
+  }
 }
