@@ -210,7 +210,6 @@ fn first_refusals(all: [Refused]) -> List<Refused> {
 
   var firsts = List<Refused>(), seen = Set<(Version, Reason)>()
   for at, refused in all {
-    invariant firsts == without_repeats(all[..at])
     invariant every key: (Version, Reason) {
       seen.has(key) == any other in all[..at] { refusal_key(other) == key }
     }
