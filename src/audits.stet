@@ -88,8 +88,34 @@ fn shipment_key(shipment: Shipment) -> (Version, Stamp) {
   (shipment.version.without_build(), shipment.stamp)
 }
 
-fn refusal_key(refused: Refused) -> (Version, Reason) {
-  (refused.version.without_build(), refused.reason)
+fn refusal_key(refused: Refused) -> (Version, Stamp?) {
+  stamp: Stamp? = if refused.reason is :above_max(recorded, _) { recorded } else { none }
+  (refused.version.without_build(), stamp)
+}
+
+// The claims use those keys too, so this says separately which lines share one.
+pub proof fn only_repeats_share_a_key(target: Target, a: Release, b: Release) {
+  claim every one in shipments_in([a], target) {
+    every other in shipments_in([b], target) {
+      (shipment_key(one) == shipment_key(other)) == are_repeats(a, b, target)
+    }
+  }
+
+  claim every one in refused_in([a], target) {
+    every other in refused_in([b], target) {
+      (refusal_key(one) == refusal_key(other)) == are_repeats(a, b, target)
+    }
+  }
+}
+
+// True of two lines of one release that have the same stamp, or none.
+spec fn are_repeats(a: Release, b: Release, target: Target) -> Bool {
+  if a.version.is_before(b.version) or b.version.is_before(a.version) { return false }
+  match (a.standing(target), b.standing(target)) {
+    (:shipped(stamp), :shipped(other)) => stamp == other
+    (:unknown(_), :unknown(_)) => true
+    else => false
+  }
 }
 
 spec fn has_first_of_each(kept: [Shipment], all: [Shipment]) -> Bool {
@@ -208,9 +234,9 @@ fn first_shipments(take all: List<Shipment>) -> List<Shipment> {
 fn first_refusals(all: [Refused]) -> List<Refused> {
   claim result == without_repeats(all)
 
-  var firsts = List<Refused>(), seen = Set<(Version, Reason)>()
+  var firsts = List<Refused>(), seen = Set<(Version, Stamp?)>()
   for at, refused in all {
-    invariant every key: (Version, Reason) {
+    invariant every key: (Version, Stamp?) {
       seen.has(key) == any other in all[..at] { refusal_key(other) == key }
     }
 
