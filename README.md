@@ -70,9 +70,9 @@ can't be left in a script. A line such as `1.0.0 android=-` is an entry.
 
 ## Audits
 Lines whose versions differ at most in build metadata are one release. For each target, those of its
-lines that have the same stamp, or none, are reported once, under the first one's spelling. A rebuild
-with a different stamp is no fault, and each of its stamps is checked against every other release.
-The three counts of faults match the lines listed.
+lines that have the same stamp, or none, are reported once, under the first one's spelling. A
+rebuild with a different stamp is no fault, and each of its stamps is checked against every other
+release. The three counts of faults match the lines listed.
 
 An audit lists a release as refused if it has no stamp, or if any number in its recorded stamp is
 above `max=`. Those lines come in the history's order. A stamp above the max is still compared with

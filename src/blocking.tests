@@ -34,3 +34,8 @@ test "nothing is blocked if there's no next version, or the template refuses it"
   expect blockage("1.0.{Int.max_value()} t=5", `{major:1d}`) is none
   expect blockage("1.0.{Int.max_value()}-rc t=5", `{major:1d}`) is not none
 }
+
+test "a prerelease that was stamped by hand can block its final on a target with no stages" {
+  expect blockage("0.0.0-dev.1 t=1.1\n0.0.0-dev.1", `{major:1d}{minor:1d}{patch:1d}.07`)
+    == "0.0.0 as 0.7, by 0.0.0-dev.1 as 1.1"
+}
