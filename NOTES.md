@@ -1,9 +1,7 @@
 # Notes
 
 ## Open questions
-- **Should an audit look further when the template refuses the next patch?** It doesn't, as the
-  owner asked. So with the example targets, `4.1.99 android=2024070101` passes, though 4.2.0 and
-  5.0.0 are refused. It could try the next minor, and then the next major.
+None.
 
 ## Rules that must always hold
 1. A prerelease sorts before its final release, both as a version and as a stamp.
@@ -17,11 +15,22 @@
    allowed, but 1.0.0-alpha.1 and 1.0.0-dev.1 are then a reversed pair.
 9. Once a release has shipped to a target, neither it nor a rebuild of it is approved there again.
 10. An old release with no known stamp blocks approval for that target, until the history says which
-    stamp it had, or that it never shipped there.
+    stamp it had, or that it never shipped there. A prerelease that the target skips never shipped
+    there, unless its line records a stamp.
 11. Nothing is approved against an empty history without `--first`, or against any other with it.
 12. An audit never passes a target with a recorded stamp that's above its max, or that blocks its
-    next version.
+    next version. That's the first to have a stamp of the latest release's final release or next
+    patch, its next minor and its next major.
 13. Repeating a line later in a history never changes an audit's report.
+14. `record` adds a line only if `approve` would pass against the file as it then stands. That line
+    reads back as just the approved stamps, and nothing that was there changes.
+15. With the same targets, freezing changes no answer of `approve` or `audit`, and freezing again
+    changes nothing. It only adds to entries, and every other byte stays.
+16. `prereleases=skip` never skips a final release or hides a recorded stamp.
+17. Only `record` and `freeze` write a file. A refusal, bad input or a failure to save leaves it as it
+    was, and a crash leaves the old history or the new. `record` prints only once it has saved.
+18. Runs on one file take turns. None loses another's work, and of two that record the same release,
+    just one succeeds.
 
 ## Other rules
 - A version may start with a `v`, which isn't printed. Its numbers, and a stamp's, are below 2^63.
@@ -40,3 +49,9 @@
 - `explain` exits with 0 even if it shows that a target refuses the version.
 - Conflicts among past releases don't block the approval of a stamp that's in order with them all.
   A refusal gives the first objection for each target.
+- `prereleases=` with a number still ranks a stage of that name.
+- A target with `prereleases=skip` skips every prerelease, even one of an odd shape, one that's too
+  large for its fields, or one that the history records a stamp for.
+- A file with nothing but a byte-order mark has no unfinished line for `record` to end.
+- `freeze` reports an unreadable line ahead of any refusal. Its first refusal goes by the order of the
+  lines, and then of the targets. A line needs its own stamp even if a repeat of it records one.
