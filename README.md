@@ -80,10 +80,11 @@ the others, by `audit` and by `approve`.
 
 An audit fails with a `blocked:` line if a recorded stamp is in the way of the next version. That
 version follows the latest release that isn't marked `-`: it's a prerelease's final release, or else
-the next patch. Its stamp has to be above every recorded one, apart from those that the template
-gives their own release anyway. The line names the highest, or on a tie the first, and adds to no
-count. There's no such line if the patch can't grow, or the template refuses the next version. Room
-is measured from the versions alone.
+the next patch. If the patch can't grow, or the template refuses that version, it's the latest
+release's next minor, or failing that its next major. Only the first that has a stamp counts, and
+there's no such line if none has. Its stamp has to be above every recorded one, apart from those
+that the template gives their own release anyway. The line names the highest, or on a tie the first,
+and adds to no count. Room is measured from the versions alone.
 
 An audit lists every bad pair, so its report, time and memory grow with the pairs. At worst that's
 the square of the history: 6,000 releases with one stamp make 18 million lines and take 280 MB of

@@ -30,18 +30,21 @@ pub fn find(target: Target, releases: [Release]) -> Blockage? {
   if recorded.stamp < next.stamp { none } else { Blockage { next, recorded } }
 }
 
+// Only the first version that has a stamp counts, even if a later one would be blocked.
 fn next_shipment(releases: [Release], target: Target) -> Shipment? {
-  claim if latest_version(releases, target) is some(latest)
-      and next_version(latest) is some(next)
-      and stamps.translate(target, next) returns new {
-    result is some(found) and found.version == next and found.stamp == new
+  claim if latest_version(releases, target) is some(latest) {
+    result
+      == (bumped(latest, if latest.prerelease.size == 0 { :patch } else { :final }, target)
+        else bumped(latest, :minor, target)
+        else bumped(latest, :major, target))
   } else {
     result is none
   }
 
-  version = try next_version(try latest_version(releases, target))
-  stamp = stamps.translate(target, version) catch _ { return none }
-  Shipment { version, stamp }
+  latest = try latest_version(releases, target)
+  bumped(latest, if latest.is_final() { :patch } else { :final }, target)
+    else bumped(latest, :minor, target)
+    else bumped(latest, :major, target)
 }
 
 fn latest_version(releases: [Release], target: Target) -> Version? {
@@ -68,17 +71,18 @@ fn latest_version(releases: [Release], target: Target) -> Version? {
   latest
 }
 
-// Returns none if the patch can't grow.
-fn next_version(version: Version) -> Version? {
-  claim (result is none) == (version.prerelease.size == 0 and version.patch == Int.max_value())
-  claim if result is some(next) {
-    next == Version { major: version.major, minor: version.minor, patch: next.patch }
-      and next.patch == version.patch + if version.prerelease.size == 0 { 1 } else { 0 }
+// Returns none if the number can't grow, or the template refuses the version.
+fn bumped(latest: Version, step: bumps.Step, target: Target) -> Shipment? {
+  claim if bumps.bump(latest, step, none) returns next
+      and stamps.translate(target, next) returns new {
+    result is some(found) and found.version == next and found.stamp == new
+  } else {
+    result is none
   }
 
-  bumps.bump(version, if version.is_final() { :patch } else { :final }, none) catch _ {
-    return none
-  }
+  version = bumps.bump(latest, step, none) catch _ { return none }
+  stamp = stamps.translate(target, version) catch _ { return none }
+  Shipment { version, stamp }
 }
 
 fn highest_custom(releases: [Release], target: Target) -> Shipment? {

@@ -29,10 +29,26 @@ test "a stamp that the template gives its own release blocks nothing" {
     == "1.0.1 as 1.9.0, by 0.10.0 as 1.9.0"
 }
 
-test "nothing is blocked if there's no next version, or the template refuses it" {
-  expect blockage("1.0.9 t=99999") is none
-  expect blockage("1.0.{Int.max_value()} t=5", `{major:1d}`) is none
-  expect blockage("1.0.{Int.max_value()}-rc t=5", `{major:1d}`) is not none
+test "the next minor, and then the next major, stands in for a version that's refused" {
+  expect blockage("1.0.9 t=99999") == "1.1.0 as 11090, by 1.0.9 as 99999"
+  expect blockage("1.0.10-rc t=99999") == "1.1.0 as 11090, by 1.0.10-rc as 99999"
+  expect blockage("1.9.9 t=99999") == "2.0.0 as 20090, by 1.9.9 as 99999"
+  expect blockage("1.10.0-rc t=99999") == "2.0.0 as 20090, by 1.10.0-rc as 99999"
+  expect blockage("9.9.9 t=99999") is none
+}
+
+test "they also stand in for a number that can't grow" {
+  top = Int.max_value()
+  expect blockage("1.0.{top}-rc t=5", `{major:1d}`) == "1.0.{top} as 1, by 1.0.{top}-rc as 5"
+  expect blockage("1.0.{top} t=5", `{major:1d}`) == "1.1.0 as 1, by 1.0.{top} as 5"
+  expect blockage("1.{top}.{top} t=5", `{major:1d}`) == "2.0.0 as 2, by 1.{top}.{top} as 5"
+  expect blockage("{top}.{top}.{top} t=5", "1") is none
+}
+
+test "only the first version that has a stamp decides" {
+  template = `{minor:1d}{major:1d}{patch:1d}`
+  expect blockage("1.0.9 t=109", template) is none  // 1.1.0 is 110, though 2.0.0 is only 20.
+  expect blockage("1.0.9 t=110", template) == "1.1.0 as 110, by 1.0.9 as 110"
 }
 
 test "a prerelease that was stamped by hand can block its final on a target with no stages" {

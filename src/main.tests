@@ -239,6 +239,21 @@ test "audit fails if a recorded stamp blocks the next version" with scenarios {
   })
 }
 
+test "audit looks to the next minor if the template refuses the next patch" with scenarios {
+  with_tool(() => {
+    expect audit_for("android", "4.1.99 android=2024070101\n") == faulted("""
+      android: 1 release, 0 collisions, 0 reversed pairs, 0 refused
+        blocked: the next version, 4.2.0, would be 40200900, which isn't above 2024070101, recorded for 4.1.99
+        field   limit  highest     left  set by
+        major     209        4      205  4.1.99
+        minor      99        1       98  4.1.99
+        patch      99       99        0  4.1.99
+        stage       9        9  6 ranks
+        number     99        0       99
+      """)
+  })
+}
+
 test "audit refuses a recorded stamp above the max, in the history's order" with scenarios {
   with_tool(() => {
     past = "1.1.0 windows=1.1.0.65536\n1.0.0-dev.1\n1.0.0 windows=1.0.0.65535\n1.2.0\n"

@@ -214,14 +214,23 @@ pub fn World.blocked_line(self, at: Int) -> Text? {
   shipped = @shipped_to(at)
   latest = (try shipped.max_by(past => past.version.position())).version
   patch = latest.patch + if latest.suffix is :final | :rebuilt { 1 } else { 0 }
-  stamp = try target.pack([latest.major, latest.minor, patch, target.final_rank(), 0, 7])
+  candidates = [
+    [latest.major, latest.minor, patch],
+    [latest.major, latest.minor + 1, 0],
+    [latest.major + 1, 0, 0],
+  ]
+  stamped = candidates.filter_map(core => {
+    some((core, try target.pack([core[0], core[1], core[2], target.final_rank(), 0, 7])))
+  })
+
+  (next, stamp) = try stamped.first()
 
   var line: Text? = none, highest = List<Int>()
   for past in shipped {
     recorded = past.stamp else continue
     if past.stamp != target.stamp(past.version) and recorded >= stamp and recorded > highest {
       highest = recorded
-      line = "blocked: the next version, {latest.major}.{latest.minor}.{patch}, "
+      line = "blocked: the next version, {dotted(next)}, "
         + "would be {dotted(stamp)}, which isn't above {dotted(recorded)}, "
         + "recorded for {past.version.written()}"
     }
