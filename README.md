@@ -40,11 +40,11 @@ target, and print its bare stamp. The exit code is 0 for success, 1 for a refusa
 found a fault, and 2 for input that can't be used or output that can't be written.
 
 ## Targets
-Each line of the `-t` file has a name, a template, and any ranks and maximum. `#` starts a comment.
+Each line of the `-t` file has a name, a template, and any ranks and settings. `#` starts a comment.
 
     windows  {major:16b}.{minor:16b}.{patch:16b}.{stage:1d}{number:3d}  beta=2 rc=3 final=9
     android  {major:0..209}{minor:2d}{patch:2d}{stage:1d}{number:2d}    rc=3 final=9 max=2100000000
-    store    {major:8b}.{minor:8b}.{patch:16b}.0
+    store    {major:8b}.{minor:8b}.{patch:16b}.0  prereleases=skip
 
 - The fields are `major`, `minor`, `patch`, `stage` and `number`. For `rc.3`, the stage is rc's rank
   and the number is 3. For a bare `rc` or a final release, the number is 0. Other shapes of
@@ -57,6 +57,10 @@ Each line of the `-t` file has a name, a template, and any ranks and maximum. `#
   refuses prereleases. Any other field that's left out is dropped, which can put releases
   out of order.
 - `max=` is the largest number that the platform accepts. A template that could pass it is refused.
+- `prereleases=skip` is for a store that takes only finals, and needs a template with no `stage`. The
+  target then raises no objection to a prerelease, and gives `NAME=-`. If every chosen target skips
+  the version, it's refused. In a history, a prerelease counts as marked `-` for that target, unless
+  its line records a stamp.
 
 ## History
 Each line has one version, in any order. `-` in place of the file reads standard input, so you can

@@ -1,5 +1,6 @@
 // Decides whether a new version's stamp may ship.
 import ./history { Release, Standing }
+import ./marks { Mark }
 import ./stamps { Refusal, Stamp }
 import ./targets { Target }
 import ./versions { Version }
@@ -52,6 +53,10 @@ pub fn approve(target: Target, version: Version, releases: [Release]) -> Stamp {
   }
 
   stamp
+}
+
+pub fn approve_all(chosen: [Target], version: Version, releases: [Release]) -> List<Mark> {
+  marks.collect(chosen, version, target => approve(target, version, releases))
 }
 
 fn objection_from(release: Release, target: Target, version: Version, stamp: Stamp) -> Objection? {

@@ -18,6 +18,8 @@ pub data Release { version: Version, recorded: Map<Text, Standing> = Map() }
 pub fn Release.standing(self, target: Target) -> Standing {
   claim if @recorded.get(target.name) is some(recorded) {
     result == recorded
+  } else if target.skips_prereleases and @version.prerelease.size > 0 {
+    result == :not_shipped
   } else if stamps.translate(target, @version) returns translated {
     result == :shipped(translated)
   } else {
@@ -25,6 +27,7 @@ pub fn Release.standing(self, target: Target) -> Standing {
   }
 
   if @recorded.get(target.name) is some(standing) { return standing }
+  if target.skips(@version) { return :not_shipped }
   stamp = stamps.translate(target, @version) catch refusal { return :unknown(refusal) }
   :shipped(stamp)
 }
@@ -32,7 +35,8 @@ pub fn Release.standing(self, target: Target) -> Standing {
 pub fn Release.has_shipped(self, target: Target) -> Bool {
   claim result == (@standing(target) is not :not_shipped)
 
-  @recorded.get(target.name) is not some(:not_shipped)
+  standing = @recorded.get(target.name) else return not target.skips(@version)
+  standing is not :not_shipped
 }
 
 pub fn parse(text: Str, known: [Target]) -> List<Release> {

@@ -8,9 +8,10 @@ import ./bumps
 import ./decoding
 import ./history { Release }
 import ./lines { BadLine }
+import ./marks { Mark, Refused }
 import ./reports
 import ./room
-import ./stamps { Stamp }
+import ./stamps
 import ./targets { Target }
 import ./templates
 import ./versions { StageName }
@@ -113,25 +114,15 @@ fn find_target(known: [Target], name: Str) -> Target {
     else fail BadInput { message: "no target is named '{name}'" }
 }
 
-// Prints no stamp unless every target has one, so that a script can't ship half of a release.
-fn print_stamps<E: Shown>(
-  chosen: [Target],
-  is_bare: Bool,
-  stamp_for: fn(Target) -> Stamp fails E,
-) -> Outcome {
-  var output = "", outcome = Outcome.done
-  for target in chosen {
-    stamp = stamp_for(target) catch reason {
-      complain("{target.name}: {reason}")
-      outcome = :refused
-      continue
-    }
+fn print_marks(found: [Mark], is_bare: Bool) {
+  io.write_stdout(
+    found.map(mark => if is_bare { "{mark.bare_text()}\n" } else { "{mark}\n" }).join("")
+  )
+}
 
-    output += if is_bare { "{stamp}\n" } else { "{target.name}={stamp}\n" }
-  }
-
-  if outcome == :done { io.write_stdout(output) }
-  outcome
+fn refuse(refused: Refused) -> Outcome {
+  for reason in refused.reasons { complain(reason) }
+  :refused
 }
 
 const batch_bytes = 64 * 1024
@@ -175,7 +166,16 @@ fn bump(step: bumps.Step, text: Str, options: BumpOptions) -> Outcome {
 fn translate(text: Str, options: TargetOptions) -> Outcome {
   version = versions.parse(text)
   chosen = choose(read_targets(options.targets), options.only)
-  print_stamps(chosen, options.only is not none, target => stamps.translate(target, version))
+  found = marks.collect(
+    chosen,
+    version,
+    target => stamps.translate(target, version),
+  ) catch refused {
+    return refuse(refused)
+  }
+
+  print_marks(found, is_bare: options.only is not none)
+  :done
 }
 
 fn decode(name: Str, text: Str, options: DecodeOptions) -> Outcome {
@@ -197,11 +197,15 @@ fn approve(text: Str, file: cli.FileOrDash, options: ApproveOptions) -> Outcome 
   }
 
   claim if succeeds and result == :done {
-    last choose returned all and every target in all { approval.approve(target, _, _) returned _ }
+    last choose returned all and every target in all {
+      target.skips(versions.parse(text)) or approval.approve(target, _, _) returned _
+    }
   }
 
   claim if approval.approve failed _ { io.write_stdout never called }
-  claim if succeeds { (result == :done) == (approval.approve never failed) }
+  claim if succeeds {
+    (result == :done) == (approval.approve called and approval.approve never failed)
+  }
 
   version = versions.parse(text)
   known = read_targets(options.targets)
@@ -215,8 +219,12 @@ fn approve(text: Str, file: cli.FileOrDash, options: ApproveOptions) -> Outcome 
     fail BadInput { message: "the history already has releases, so leave out --first" }
   }
 
-  is_bare = options.only is not none
-  print_stamps(chosen, is_bare, target => approval.approve(target, version, releases))
+  approved = approval.approve_all(chosen, version, releases) catch refused {
+    return refuse(refused)
+  }
+
+  print_marks(approved, is_bare: options.only is not none)
+  :done
 }
 
 fn audit(file: cli.FileOrDash, options: TargetOptions) -> Outcome {

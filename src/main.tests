@@ -5,10 +5,12 @@ import ./samples { SmallVersion }
 
 const example_targets: [u8] = embed "../examples/targets.txt"
 const example_history: [u8] = embed "../examples/history.txt"
+const store_target = `store {major:8b}.{minor:8b}.{patch:16b}.0 prereleases=skip`
 
 fn with_tool(scene: fn()) {
   scenarios.run(main, autostart: false, () => {
     write_file("targets", example_targets)
+    write_file("three", concat([example_targets, store_target]))
     write_file("history", example_history)
     scene()
   })
@@ -327,6 +329,36 @@ test "a rebuild with another stamp is the same release, and no fault" with scena
   })
 }
 
+test "a target that skips a prerelease raises no objection, unless all of them skip it"
+    with scenarios {
+  with_tool(() => {
+    write_file("past", "4.2.0-rc.3 windows=- android=- store=9.0.0.0\n256.0.0 windows=- android=-")
+    for command in ["translate 4.2.0-rc.3 -t three", "approve 4.2.0-rc.3 past -t three"] {
+      expect run_command(command) == printed("windows=4.2.0.3003\nandroid=40200303\nstore=-")
+      expect run_command("{command} --only store")
+        == refused(["store: skips prereleases, so 4.2.0-rc.3 has no stamp"])
+    }
+
+    expect run_command("translate 256.0.0-rc.1 -t three")
+      == refused(["android: major 256 is above its field's limit of 209"])
+    expect run_command("explain 4.2.0-x.y.z -t three").stdout
+      .ends_with("\n\nstore: skips prereleases\n")
+  })
+}
+
+test "skipping passes over no final release, and no recorded stamp" with scenarios {
+  with_tool(() => {
+    expect run_command("explain 4.2.0+b-1 -t three").stdout.contains("\nstore: 4.2.0.0\n")
+
+    command = "approve 4.2.0 - -t three --only store"
+    expect run_command(command, input: "4.2.0-rc.1") == printed("4.2.0.0")
+    expect run_command(command, input: "4.2.0-rc.1 store=4.2.0.0")
+      == refused(["store: 4.2.0.0 isn't above 4.2.0.0, from the earlier 4.2.0-rc.1"])
+    expect run_command(command, input: "4.2.0+b-1")
+      == refused(["store: 4.2.0+b-1 has already shipped, as 4.2.0.0"])
+  })
+}
+
 fn in_world(world: World, scene: fn()) {
   scenarios.run(main, autostart: false, () => {
     write_file("targets", world.targets_file())
@@ -336,7 +368,7 @@ fn in_world(world: World, scene: fn()) {
 }
 
 // Runs a command for both of a world's targets and for each alone. A stamp is none if it's refused.
-fn expect_stamps(command: Str, expected: [List<Int>?]) {
+fn expect_stamps(command: Str, expected: [List<Int>?], skips: [Bool]) {
   var all = ""
   for at, name in target_names {
     alone = run_command("{command} -t targets --only {name}")
@@ -345,11 +377,12 @@ fn expect_stamps(command: Str, expected: [List<Int>?]) {
       all += "{name}={dotted(stamp)}\n"
     } else {
       expect (alone.exit_code, alone.stdout) == (1, "") and alone.stderr.contains("stamp: {name}: ")
+      if skips[at] { all += "{name}=-\n" }
     }
   }
 
   together = run_command("{command} -t targets")
-  if expected.any(stamp => stamp is none) {
+  if [0, 1].any(at => expected[at] is none and not skips[at]) or not skips.has(false) {
     expect (together.exit_code, together.stdout) == (1, "")
   } else {
     expect (together.exit_code, together.stdout) == (0, all)
@@ -358,10 +391,12 @@ fn expect_stamps(command: Str, expected: [List<Int>?]) {
 
 test "translate and approve agree with the model" (world: World, new: SmallVersion) with scenarios {
   in_world(world, () => {
-    expect_stamps("translate {new.written()}", world.targets.map(target => target.stamp(new)))
+    skips = world.targets.map(target => target.skips(new))
+    translated = world.targets.map(target => target.stamp(new))
+    expect_stamps("translate {new.written()}", translated, skips)
     approved = [0, 1].map(at => world.approved_stamp(at, new))
     flag = if world.lines.is_empty() { " --first" } else { "" }
-    expect_stamps("approve {new.written()} history{flag}", approved)
+    expect_stamps("approve {new.written()} history{flag}", approved, skips)
   })
 }
 

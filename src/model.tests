@@ -16,7 +16,7 @@ pub type Small = Int where 0 <= it <= 3
 // How a template has one Part. Those with the same place stay in their usual order.
 pub data Slot { place: Small, width: Width, follows_dot: Bool, is_kept: Bool }
 
-pub data Target { slots: [Slot; 6], ranks: [Small; 3], has_max: Bool }
+pub data Target { slots: [Slot; 6], ranks: [Small; 3], has_max: Bool, wants_skip: Bool }
 
 const stages: List<Text> = ["alpha", "dev", "rc"]
 
@@ -31,6 +31,12 @@ fn Target.parts(self) -> List<Part> {
   }
 
   if parts.is_empty() { [:major] } else { parts }
+}
+
+fn Target.has_skip(self) -> Bool { @wants_skip and not @parts().has(:stage) }
+
+pub fn Target.skips(self, version: SmallVersion) -> Bool {
+  @has_skip() and version.suffix is not :final | :rebuilt
 }
 
 fn Target.final_rank(self) -> Int { min(@slot(:stage).width.size - 1, 3) }
@@ -54,6 +60,7 @@ pub fn Target.line(self, name: Str) -> Text {
   }
 
   if @has_max { line += " max={@ceiling()}" }
+  if @has_skip() { line += " prereleases=skip" }
   if @parts().has(:stage) { line += " final={@final_rank()}" }
   for stage in stages {
     if @rank(stage) is some(rank) { line += " {stage}={rank}" }
@@ -138,6 +145,7 @@ pub fn World.history_file(self) -> Text {
 
 pub fn World.shipped_to(self, at: Int) -> List<Shipped> {
   @lines.filter_map(line => match line.records[at] {
+    :nothing if @targets[at].skips(line.version) => none
     :nothing => some(Shipped { version: line.version, stamp: @targets[at].stamp(line.version) })
     :skipped => none
     :by_hand(value) =>

@@ -25,6 +25,7 @@ pub fn explain_version(version: Version) -> Text {
 }
 
 pub fn explain_stamp(target: Target, version: Version) -> Text {
+  if target.skips(version) { return "{target.name}: skips prereleases\n" }
   stamp_with_fields(target, version) catch refusal { "{target.name}: refused, as {refusal}\n" }
 }
 

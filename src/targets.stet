@@ -2,7 +2,7 @@
 part proofs/targets
 
 import ./fields { Field, Source }
-import ./versions { Natural, StageName }
+import ./versions { Natural, StageName, Version }
 
 pub data Ranks { stages: Map<StageName, Natural> = Map(), final: Natural? = none }
 
@@ -15,6 +15,7 @@ pub type Target {
   pub readonly final_rank: Natural = 0,
   // The largest number that the platform accepts.
   pub readonly max: Int?,
+  pub readonly skips_prereleases: Bool = false,
 }
   claim every group in @layout { fields.ceiling_of(group) <= Int.max_value() }
   claim if @max is some(allowed) {
@@ -23,12 +24,19 @@ pub type Target {
   claim every _, rank in @stage_ranks { rank < @final_rank }
   claim has_leading_stage(@layout)
     or (@stage_ranks.is_empty() and not @layout.any(group => group.any(is_about_prerelease)))
+  claim if @skips_prereleases { not has_leading_stage(@layout) }
   claim has_no_repeats(@layout)
   claim every group in @layout {
     every field in group {
       if field.source == :stage { @final_rank <= field.limit }
     }
   }
+
+pub fn Target.skips(self, version: Version) -> Bool {
+  claim result == (@skips_prereleases and version.prerelease.size > 0)
+
+  @skips_prereleases and not version.is_final()
+}
 
 // True if no two fields get their value from the same part of a version.
 pub spec fn has_no_repeats(layout: [List<Field>]) -> Bool {
@@ -58,6 +66,7 @@ pub type Flaw =
   | too_wide
   | above_max(largest: Int, max: Int)
   | ranks_without_stage
+  | skip_with_stage
   | no_final_rank
   | final_rank_too_large(limit: Int)
   | not_below_final(stage: Text)
@@ -70,6 +79,7 @@ pub Flaw is Shown {
       :too_wide => "the fields of one number can add up to more than {Int.max_value()}"
       :above_max(largest, max) => "a number can reach {largest}, above max={max}, so narrow a field"
       :ranks_without_stage => "ranks need a stage field"
+      :skip_with_stage => "prereleases=skip is only for a target with no stage field"
       :no_final_rank => "a stage field needs a rank for final, as in final=9"
       :final_rank_too_large(limit) => "final's rank doesn't fit its field, which goes up to {limit}"
       :not_below_final(stage) => "{stage} has to rank below final"
@@ -84,6 +94,7 @@ pub fn Target.new(
   take layout: List<List<Field>>,
   take ranks: Ranks,
   max: Int?,
+  skips_prereleases: Bool,
 ) -> Target {
   claim if succeeds {
     result.name == name and result.layout == layout and result.max == max
@@ -92,6 +103,8 @@ pub fn Target.new(
   claim if succeeds {
     result.stage_ranks == ranks.stages and result.final_rank == (ranks.final else 0)
   }
+
+  claim if succeeds { result.skips_prereleases == skips_prereleases }
 
   all_fields = layout.flat_map(group => group)
   for source in [Source.major, :minor, :patch, :stage, :number] {
@@ -106,11 +119,12 @@ pub fn Target.new(
 
   stage = first_prerelease_field(layout) else {
     if ranks != Ranks {} { fail Flaw.ranks_without_stage }
-    return Target { name, layout, max }
+    return Target { name, layout, max, skips_prereleases }
   }
 
   // If the number came first, rc.1 would outweigh its final release, whose number is 0.
   if stage.source != :stage { fail Flaw.number_without_stage }
+  if skips_prereleases { fail Flaw.skip_with_stage }
 
   final_rank = ranks.final else fail Flaw.no_final_rank
   if final_rank > stage.limit { fail Flaw.final_rank_too_large(stage.limit) }

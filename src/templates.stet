@@ -1,4 +1,4 @@
-// Reads a targets file, in which each line has a name, a template, and any ranks and maximum:
+// Reads a targets file, in which each line has a name, a template, and any ranks and settings:
 //
 //     android  {major:0..209}{minor:2d}{patch:2d}{stage:1d}{number:2d}  rc=3 final=9 max=2100000000
 import ./fields { Field, Limit, Source }
@@ -26,8 +26,14 @@ fn parse_target(name: Str, words: [Str]) -> Target {
   template = words.first() else fail bad_entry("{name} needs a template")
   layout = split_numbers(template).map(parse_fields)
 
-  var ranks = Ranks {}, max: Int? = none
+  var ranks = Ranks {}, max: Int? = none, skips_prereleases = false
   for key, text in lines.parse_settings(words[1..]) {
+    // With a number, this is the rank of a stage named prereleases.
+    if key == "prereleases" and text == "skip" {
+      skips_prereleases = true
+      continue
+    }
+
     value = text.parse_digits(10) else fail bad_entry("{key} needs a whole number, not '{text}'")
     match key {
       "max" => max = value
@@ -39,7 +45,7 @@ fn parse_target(name: Str, words: [Str]) -> Target {
     }
   }
 
-  Target(name, layout, ranks, max) catch flaw { fail bad_entry("{flaw}") }
+  Target(name, layout, ranks, max, skips_prereleases) catch flaw { fail bad_entry("{flaw}") }
 }
 
 // Splits a template at its dots, apart from those in a field's range.

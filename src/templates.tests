@@ -41,6 +41,14 @@ test "a template that could put a prerelease after its final release is refused"
     == "1: a number field needs a stage field before it"
 }
 
+test "only prereleases=skip makes a target skip prereleases" {
+  expect parse(`t {major:1d} prereleases=skip max=9`)[0].skips_prereleases
+  expect not parse(`t {major:1d}`)[0].skips_prereleases
+
+  ranked = parse(`t {stage:1d} prereleases=1 final=9`)[0]
+  expect not ranked.skips_prereleases and ranked.stage_ranks.keys() == ["prereleases"]
+}
+
 test "a malformed line is refused, with the reason" {
   expect complaint("t 1\n\nt 2") == "3: t is defined twice"
   for (line, reason) in [
@@ -59,6 +67,8 @@ test "a malformed line is refused, with the reason" {
     (`t {stage:1d} final=9 rc=-1`, "needs a whole number"),
     (`t {stage:1d} final=9 rc=1 rc=2`, "rc is given twice"),
     (`t {stage:1d} final=9 7=1`, "can't be a stage's name"),
+    (`t {stage:1d} final=9 prereleases=skip`, "only for a target with no stage field"),
+    (`t {major:1d} prereleases=Skip`, "not 'Skip'"),
   ] {
     expect complaint(line).contains(reason)
   }
