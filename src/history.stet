@@ -1,7 +1,7 @@
 // Reads a release history, in which each line has a version, and may say what it shipped as:
 //
 //     4.1.0  android=40100  windows=-
-import ./lines { bad_entry }
+import ./lines { Entry, bad_entry }
 import ./stamps { Refusal, Stamp }
 import ./targets { Target }
 import ./versions { Version }
@@ -39,16 +39,16 @@ pub fn Release.has_shipped(self, target: Target) -> Bool {
   standing is not :not_shipped
 }
 
-pub fn parse(text: Str, known: [Target]) -> List<Release> {
+pub fn parse(file: [u8], known: [Target]) -> List<Release> {
   var releases = List<Release>()
-  lines.each_entry(text, (version, words) => releases.push(parse_release(version, words, known)))
+  lines.each_entry(file, entry => releases.push(parse_release(entry, known)))
   releases
 }
 
-fn parse_release(text: Str, words: [Str], known: [Target]) -> Release {
-  version = versions.parse(text) catch e { fail bad_entry("{e}") }
+fn parse_release(entry: Entry, known: [Target]) -> Release {
+  version = versions.parse(entry.first) catch e { fail bad_entry("{e}") }
   var recorded = Map<Text, Standing>()
-  for name, stamp in lines.parse_settings(words) {
+  for name, stamp in lines.parse_settings(entry.rest) {
     target = known.first_where(each => each.name == name)
       else fail bad_entry("no target is named '{name}'")
     recorded[name] = parse_standing(target, stamp)

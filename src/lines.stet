@@ -7,26 +7,50 @@ pub data BadLine { line_number: Int, message: Text }
 
 pub fn bad_entry(message: Str) -> BadEntry { BadEntry { message } }
 
-// Passes `read` the first word of each entry, and the words after it.
-pub fn each_entry(text: Str, read: fn(Str, [Str]) fails BadEntry) {
-  unified = with_line_feeds(text)
-  for index, line in unified.lines() {
-    words = line.cut('#').0.words().list()
-    if words.is_empty() { continue }
-    read(words[0], words[1..]) catch e {
-      fail BadLine { line_number: index + 1, message: e.message }
+// `end` is the position in the file just after the entry's last word.
+pub data Entry { first: Str, rest: [Str], end: Size }
+
+// This works on bytes, since a comment may be in any encoding.
+pub fn each_entry(file: [u8], read: fn(Entry) fails BadEntry) {
+  var line_number = 0
+  each_line(file, line => {
+    line_number += 1
+    bytes = line.text.cut('#').0.trim_end()
+    text = bytes.utf8_lossy()
+    words = text.words().list()
+    if words.is_empty() { return }
+    read(Entry { first: words[0], rest: words[1..], end: line.start + bytes.size }) catch e {
+      fail BadLine { line_number, message: e.message }
     }
+  })
+}
+
+// `ending` is empty if the line is unfinished.
+data Line { start: Size, text: [u8], ending: [u8] }
+
+const byte_order_mark = "\u{feff}"
+
+fn each_line<E>(file: [u8], read: fn(Line) fails E) {
+  var start = if file.starts_with(byte_order_mark) { byte_order_mark.size } else { 0 }
+  while start < file.size {
+    var end = start
+    while end < file.size and line_end_size(file[end..]) == 0 { end += 1 }
+
+    next = end + line_end_size(file[end..])
+    read(Line { start, text: file[start..end], ending: file[end..next] })
+    start = next
   }
 }
 
 // A comment has to stop wherever an editor may show a new line, or it would hide the next entries.
-fn with_line_feeds(text: Str) -> Text {
-  var unified = text.replace("\r\n", "\n")
-  for line_end in ["\r", "\u{85}", "\u{2028}", "\u{2029}"] {
-    unified = unified.replace(line_end, "\n")
+fn line_end_size(rest: [u8]) -> Size {
+  match rest {
+    ['\r', '\n', ..] => 2
+    ['\r' | '\n', ..] => 1
+    [0xc2, 0x85, ..] => 2               // U+0085
+    [0xe2, 0x80, 0xa8 | 0xa9, ..] => 3  // U+2028 and U+2029
+    else => 0
   }
-
-  unified
 }
 
 // Reads words of the form NAME=VALUE.

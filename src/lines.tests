@@ -30,12 +30,20 @@ test "every entry is read, whatever comments, blank lines and line ends are arou
     expected.push("entry{at}: a=1, b=2")
   }
 
-  each_entry(text + "last", (name, words) => found.push("{name}: {words.join(", ")}"))
+  each_entry(text + "last", entry => found.push("{entry.first}: {entry.rest.join(", ")}"))
   expect found == expected + ["last: "]
 }
 
 test "a bad entry's line number counts each line end once" {
   end = each(LineEnd.all).text
   text = "# first{end}{end}third"
-  expect each_entry(text, (name, _) => fail bad_entry(name)) fails BadLine { line_number: 3, .. }
+  expect each_entry(text, entry => fail bad_entry(entry.first)) fails BadLine { line_number: 3, .. }
+}
+
+test "an entry's end counts the file's own bytes, even if they aren't UTF-8" {
+  // In Latin-1, 0x85 is no line end. The comment stops partway through a U+2028.
+  file = concat(["\u{feff}a \t#", [0xe9, 0x85, 'x', 0xe2, 0x80], "\u{85} b c=1#\r\nd"])
+  var ends = List<Size>()
+  each_entry(file, entry => ends.push(entry.end))
+  expect ends == [4, 20, 24]
 }

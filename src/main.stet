@@ -96,7 +96,7 @@ fn read_targets(file: cli.File) -> List<Target> {
 
 fn read_history(file: cli.FileOrDash, known: [Target]) -> List<Release> {
   bytes = io.reader_or_stdin(file.path()).read_all()
-  history.parse(bytes.utf8_lossy(), known) catch e { fail in_file(file.text(), e) }
+  history.parse(bytes, known) catch e { fail in_file(file.text(), e) }
 }
 
 fn choose(known: [Target], only: Text?) -> List<Target> {

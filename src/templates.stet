@@ -10,9 +10,10 @@ const decimal_digits = ascii_set("0123456789")
 
 pub fn parse(text: Str) -> List<Target> {
   var found = List<Target>()
-  lines.each_entry(text, (name, words) => {
+  lines.each_entry(text, entry => {
+    name = entry.first
     if found.any(target => target.name == name) { fail bad_entry("{name} is defined twice") }
-    found.push(parse_target(name, words))
+    found.push(parse_target(name, entry.rest))
   })
 
   found
