@@ -1,7 +1,10 @@
 # Notes
 
 ## Open questions
-None.
+- **Should a change be undone if something fails after the new history is in place?** It isn't, since
+  another run may have relied on it by then. That happens if the disk fails at a save's last step,
+  syncing the folder, or if `record` can't print. The command exits with 2, and its message says that
+  the history has changed. The first case falls short of "a failure to save leaves the file as it was".
 
 ## Rules that must always hold
 1. A prerelease sorts before its final release, both as a version and as a stamp.
@@ -28,7 +31,8 @@ None.
     changes nothing. It only adds to entries, and every other byte stays.
 16. `prereleases=skip` never skips a final release or hides a recorded stamp.
 17. Only `record` and `freeze` write a file. A refusal, bad input or a failure to save leaves it as it
-    was, and a crash leaves the old history or the new. `record` prints only once it has saved.
+    was, apart from the open question's case. A crash leaves the old history or the new. `record`
+    prints only once it has saved.
 18. Runs on one file take turns. None loses another's work, and of two that record the same release,
     just one succeeds.
 

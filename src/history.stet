@@ -1,7 +1,8 @@
-// Reads a release history, in which each line has a version, and may say what it shipped as:
+// A release history, in which each line has a version, and may say what it shipped as:
 //
 //     4.1.0  android=40100  windows=-
 import ./lines { Entry, bad_entry }
+import ./marks { Mark }
 import ./stamps { Refusal, Stamp }
 import ./targets { Target }
 import ./versions { Version }
@@ -61,4 +62,16 @@ fn parse_standing(target: Target, text: Str) -> Standing {
   if text == "-" { return :not_shipped }
   stamp = stamps.parse(target, text) catch e { fail bad_entry("{e}") }
   :shipped(stamp)
+}
+
+// The line names every target, since one that's left out would be taken to have the release.
+pub fn with_release(file: [u8], version: Version, known: [Target], approved: [Mark]) -> List<u8> {
+  var line = "{version}"
+  for target in known {
+    mark = approved.first_where(each => each.name == target.name)
+      else Mark { name: target.name, stamp: none }
+    line += " {mark}"
+  }
+
+  lines.with_line(file, line)
 }

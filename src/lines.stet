@@ -25,6 +25,18 @@ pub fn each_entry(file: [u8], read: fn(Entry) fails BadEntry) {
   })
 }
 
+// The new line ends in CR LF if the file's last line end is that.
+pub fn with_line(file: [u8], text: Str) -> List<u8> {
+  var uses_cr_lf = false, is_unfinished = false
+  each_line(file, line => {
+    is_unfinished = line.ending.is_empty()
+    if not is_unfinished { uses_cr_lf = line.ending == "\r\n".bytes }
+  })
+
+  ending = if uses_cr_lf { "\r\n" } else { "\n" }
+  concat([file, if is_unfinished { ending } else { "" }, text, ending])
+}
+
 // `ending` is empty if the line is unfinished.
 data Line { start: Size, text: [u8], ending: [u8] }
 

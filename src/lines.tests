@@ -47,3 +47,19 @@ test "an entry's end counts the file's own bytes, even if they aren't UTF-8" {
   each_entry(file, entry => ends.push(entry.end))
   expect ends == [4, 20, 24]
 }
+
+test "a new line ends in CR LF only if the last line end is that, and so does an unfinished one" {
+  (first, last) = (each(LineEnd.all), each(LineEnd.all))
+  end = if last == :cr_lf { "\r\n" } else { "\n" }
+  file = "a{first.text}b{last.text}"
+  expect with_line(file, "new").utf8() == "{file}new{end}"
+
+  unfinished = file + each("c", "# c", " ")
+  expect with_line(unfinished, "new").utf8() == "{unfinished}{end}new{end}"
+}
+
+test "a new line ends in LF if the file has no line end" {
+  expect with_line("", "new").utf8() == "new\n"
+  expect with_line("\u{feff}", "new").utf8() == "\u{feff}new\n"
+  expect with_line(['#', 0x85], "new") == concat([['#', 0x85], "\nnew\n"])
+}

@@ -1,4 +1,4 @@
-// The stamp command. This is the only module that reads files or prints.
+// The stamp command. This is the only module that uses files or prints.
 import cli
 import io
 import system
@@ -19,13 +19,17 @@ import ./versions { StageName }
 // Any other way to print would choose its own exit code for lost output.
 claim never uses Stdout except [io.write_stdout, cli.read, cli.report]
 
+// Only record writes, and only by an update, which takes its turn and replaces the whole file.
+claim never uses files except [files.read, io.update]
+claim never uses io.update except [record]
+
 // An empty history is what a failed command in a pipe leaves. So it's never audited, and it's used
 // for an approval exactly when the command line has --first.
 claim before audits.audit(_, past) { not past.is_empty() }
 
 claim before approval.approve(_, _, past) {
   any cli.read<Command> returned command {
-    command is :approve(_, _, options) and options.first == past.is_empty()
+    command is :approve(_, _, options) | :record(_, _, options) and options.first == past.is_empty()
   }
 }
 
@@ -38,6 +42,8 @@ type Command =
   | decode(target: Text, stamp: Text, DecodeOptions)  // print the versions that have a stamp
   // print a new version's stamps, if they keep their order against a history
   | approve(version: Text, history: cli.FileOrDash, ApproveOptions)
+  // approve a new version, and add its stamps to the history
+  | record(version: Text, history: cli.FileOrDash, ApproveOptions)
   // report a history's collisions and reversed pairs, and the room left in each field
   | audit(history: cli.FileOrDash, TargetOptions)
 
@@ -95,8 +101,22 @@ fn read_targets(file: cli.File) -> List<Target> {
 }
 
 fn read_history(file: cli.FileOrDash, known: [Target]) -> List<Release> {
-  bytes = io.reader_or_stdin(file.path()).read_all()
-  history.parse(bytes, known) catch e { fail in_file(file.text(), e) }
+  parse_history(file, io.reader_or_stdin(file.path()).read_all(), known)
+}
+
+fn parse_history(file: cli.FileOrDash, contents: [u8], known: [Target]) -> List<Release> {
+  history.parse(contents, known) catch e { fail in_file(file.text(), e) }
+}
+
+// A save's last step, syncing the folder, can fail once the new history is in place. Undoing it
+// could lose the work of a run that has had its turn since, so that failure says what happened
+// instead.
+fn failure_to_update(path: Path, written: List<u8>?, error: io.Error) -> BadInput {
+  if written is some(contents) and (io.read(path).starts_with(contents) catch _ { false }) {
+    BadInput { message: "the history has changed, but may not have reached the disk: {error}" }
+  } else {
+    BadInput { message: "{error}" }
+  }
 }
 
 fn choose(known: [Target], only: Text?) -> List<Target> {
@@ -211,6 +231,16 @@ fn approve(text: Str, file: cli.FileOrDash, options: ApproveOptions) -> Outcome 
   known = read_targets(options.targets)
   chosen = choose(known, options.only)
   releases = read_history(file, known)
+  check_first(options, releases)
+  approved = approval.approve_all(chosen, version, releases) catch refused {
+    return refuse(refused)
+  }
+
+  print_marks(approved, is_bare: options.only is not none)
+  :done
+}
+
+fn check_first(options: ApproveOptions, releases: [Release]) {
   if releases.is_empty() and not options.first {
     fail BadInput { message: "the history has no releases, so pass --first if this is the first" }
   }
@@ -218,12 +248,37 @@ fn approve(text: Str, file: cli.FileOrDash, options: ApproveOptions) -> Outcome 
   if options.first and not releases.is_empty() {
     fail BadInput { message: "the history already has releases, so leave out --first" }
   }
+}
 
-  approved = approval.approve_all(chosen, version, releases) catch refused {
-    return refuse(refused)
+fn record(text: Str, file: cli.FileOrDash, options: ApproveOptions) -> Outcome {
+  version = versions.parse(text)
+  known = read_targets(options.targets)
+  chosen = choose(known, options.only)
+  path = file.path() else fail BadInput { message: "record needs a file to add to, and not -" }
+
+  // The approval is inside the update, so that no other run can record between it and the save.
+  var approved = List<Mark>(), written: List<u8>? = none
+  io.update(path, found => {
+    if found is none and not options.first { fail io.error(path, :missing) }
+    contents = found else []
+    releases = parse_history(file, contents, known)
+    check_first(options, releases)
+    approved = approval.approve_all(chosen, version, releases)
+    extended = history.with_release(contents, version, known, approved)
+    written = extended
+    extended
+  }) catch e {
+    match e {
+      Refused(refused) => return refuse(refused)
+      BadInput(problem) => fail problem
+      io.Error(error) => fail failure_to_update(path, written, error)
+    }
   }
 
-  print_marks(approved, is_bare: options.only is not none)
+  print_marks(approved, is_bare: options.only is not none) catch e {
+    fail BadInput { message: "{version} is recorded, but its stamps weren't printed: {e}" }
+  }
+
   :done
 }
 
@@ -264,6 +319,7 @@ fn run(command: Command) -> Outcome {
     :translate(version, options) => translate(version, options)
     :decode(target, stamp, options) => decode(target, stamp, options)
     :approve(version, file, options) => approve(version, file, options)
+    :record(version, file, options) => record(version, file, options)
     :audit(file, options) => audit(file, options)
   }
 }

@@ -1,7 +1,9 @@
 // These tests run the real main on a simulated machine.
-import server/scenarios { CommandResult, run_command, write_file }
+import server/scenarios {
+  CommandResult, check_all_or_nothing, check_concurrent, read_file, run_command, write_file,
+}
 import ./model { World, dotted, target_names }
-import ./samples { SmallVersion }
+import ./samples { Bit, SmallVersion }
 
 const example_targets: [u8] = embed "../examples/targets.txt"
 const example_history: [u8] = embed "../examples/history.txt"
@@ -359,6 +361,120 @@ test "skipping passes over no final release, and no recorded stamp" with scenari
   })
 }
 
+test "record adds a line for each approval, with every target" with scenarios {
+  with_tool(() => {
+    past = "4.1.0\n4.2.0-beta.1 store=4.1.900.0\n4.2.0-rc.2  # no line end"
+    write_file("past", past)
+    expect run_command("record v4.2.0-rc.3+b7 past -t three")
+      == printed("windows=4.2.0.3003\nandroid=40200303\nstore=-")
+    expect run_command("record 4.2.0-rc.3+b8 past -t three") == refused([
+      "windows: 4.2.0-rc.3+b7 has already shipped, as 4.2.0.3003",
+      "android: 4.2.0-rc.3+b7 has already shipped, as 40200303",
+    ])
+    expect run_command("record 4.2.0 past -t three --only android") == printed("40200900")
+    expect read_file("past") == """
+      {past}
+      4.2.0-rc.3+b7 windows=4.2.0.3003 android=40200303 store=-
+      4.2.0 windows=- android=40200900 store=-
+
+      """
+    expect run_command("audit past -t three") == printed("""
+      windows: 4 releases, 0 collisions, 0 reversed pairs, 0 refused
+        field   limit  highest     left  set by
+        major   65535        4    65531  4.1.0
+        minor   65535        2    65533  4.2.0-beta.1
+        patch   65535        0    65535
+        stage       9        9  6 ranks
+        number    999        3      996  4.2.0-rc.3+b7
+
+      android: 5 releases, 0 collisions, 0 reversed pairs, 0 refused
+        field   limit  highest     left  set by
+        major     209        4      205  4.1.0
+        minor      99        2       97  4.2.0-beta.1
+        patch      99        0       99
+        stage       9        9  6 ranks
+        number     99        3       96  4.2.0-rc.3+b7
+
+      store: 2 releases, 0 collisions, 0 reversed pairs, 0 refused
+        field  limit  highest   left  set by
+        major    255        4    251  4.1.0
+        minor    255        2    253  4.2.0-beta.1
+        patch  65535        0  65535
+      """)
+    expect run_command("record 4.2.0 past -t three --only store") == printed("4.2.0.0")
+  })
+}
+
+test "record creates a history only with --first, and only on approval" with scenarios {
+  with_tool(() => {
+    expect run_command("record 1.0.0 new -t three") == unusable(`"new": no such file or folder`)
+    expect run_command("approve 1.0.0 new -t three --first")
+      == unusable(`"new": no such file or folder`)
+    expect run_command("record 1.100.0 new -t three --first")
+      == refused(["android: minor 100 is above its field's limit of 99"])
+    expect read_file("new") is none
+
+    expect run_command("record 1.0.0 new -t three --first")
+      == printed("windows=1.0.0.9000\nandroid=10000900\nstore=1.0.0.0")
+    expect read_file("new") == "1.0.0 windows=1.0.0.9000 android=10000900 store=1.0.0.0\n"
+  })
+}
+
+test "record leaves alone a history that it can't use" with scenarios {
+  with_tool(() => {
+    for (past, flag) in [("# None yet", ""), ("1.0.0", " --first"), ("1.0.0\nnightly", "")] {
+      write_file("past", past)
+      recorded = run_command("record 2.0.0 past -t three{flag}")
+      expect recorded.exit_code == 2 and read_file("past") == past
+      expect recorded == run_command("approve 2.0.0 past -t three{flag}")
+      expect run_command("record 2.0.0 - -t three{flag}", input: past)
+        == unusable("record needs a file to add to, and not -")
+    }
+  })
+}
+
+// The commands that write.
+table Writer | command: Str {
+  everywhere | "record 4.2.0 history -t three"
+  one_target | "record 4.2.0+b history -t three --only android"
+  later      | "record 4.3.0 history -t three"
+  first      | "record 1.0.0 new -t three --first"
+}
+
+test "two commands at once act as if one ran after the other" (first: Writer, second: Writer)
+    with scenarios {
+  with_tool(() => check_concurrent(first.command, second.command))
+}
+
+test "a crash leaves the old history or the new" (writer: Writer) with scenarios {
+  with_tool(() => check_all_or_nothing(writer.command))
+}
+
+test "a failure to save prints no stamps, and leaves the history as it was" with scenarios {
+  writer = each(Writer.all)
+  fault = each(scenarios.DiskFault.full, :error, :error_after(0))
+  with_tool(() => {
+    scenarios.set_disk_fault(fault)
+    failed = run_command(writer.command)
+    scenarios.set_disk_fault(:ok)
+    expect (failed.exit_code, failed.stdout) == (2, "")
+    expect read_file("history") == example_history.utf8() and read_file("new") is none
+  })
+}
+
+test "a save that fails after the file has been replaced says so, and prints no stamps"
+    with scenarios {
+  writer = each(Writer.all)
+  with_tool(() => {
+    scenarios.set_disk_fault(:error_after(1))
+    failed = run_command(writer.command)
+    scenarios.set_disk_fault(:ok)
+    expect (failed.exit_code, failed.stdout) == (2, "")
+    expect failed.stderr.starts_with("stamp: the history has changed, but may not have reached")
+    expect read_file("history") != example_history.utf8() or read_file("new") is not none
+  })
+}
+
 fn in_world(world: World, scene: fn()) {
   scenarios.run(main, autostart: false, () => {
     write_file("targets", world.targets_file())
@@ -397,6 +513,40 @@ test "translate and approve agree with the model" (world: World, new: SmallVersi
     approved = [0, 1].map(at => world.approved_stamp(at, new))
     flag = if world.lines.is_empty() { " --first" } else { "" }
     expect_stamps("approve {new.written()} history{flag}", approved, skips)
+  })
+}
+
+test "record answers as approve does, and its line reads back as just those stamps" (
+  world: World,
+  new: SmallVersion,
+  only: Bit?,
+) with scenarios {
+  in_world(world, () => {
+    var arguments = "{new.written()} history -t targets"
+    if world.lines.is_empty() { arguments += " --first" }
+    if only is some(at) { arguments += " --only {target_names[at]}" }
+    approved = run_command("approve {arguments}")
+    expect run_command("record {arguments}") == approved
+
+    saved = read_file("history") else panic("expected a history")
+    if approved.exit_code != 0 {
+      expect saved == world.history_file()
+      return
+    }
+
+    known = templates.parse(world.targets_file())
+    releases = history.parse(saved, known)
+    expect saved.starts_with(world.history_file()) and releases.size == world.lines.size + 1
+
+    added = releases[world.lines.size]
+    expect added.version == new.version()
+    for at, target in known {
+      if (only else at) == at and world.approved_stamp(at, new) is some(numbers) {
+        expect added.standing(target) == :shipped(stamps.Stamp { numbers })
+      } else {
+        expect added.standing(target) == :not_shipped
+      }
+    }
   })
 }
 

@@ -40,6 +40,11 @@ expect_lost_output() {
     expect_exit 2 sh -c '"$PROGRAM" $1 >&4' sh "$arguments"
     expect_text err 'standard output'
   done
+
+  rm -f new
+  expect_exit 2 sh -c '"$PROGRAM" record 1.0.0 new -t targets --first >&4'
+  expect_text err '1.0.0 is recorded'
+  expect_text new '1.0.0 store=10000'
 }
 
 # This leaves a pipe whose only reader has gone.
