@@ -12,8 +12,8 @@ pub type Standing = shipped(Stamp) | not_shipped | unknown(Refusal)
 
 pub data Shipment { version: Version, stamp: Stamp }
 
-// `recorded` is keyed by the target's name.
-pub data Release { version: Version, recorded: Map<Text, Standing> = Map() }
+// `recorded` is keyed by the target's name. `end` is where the entry's last word ends in its file.
+pub data Release { version: Version, recorded: Map<Text, Standing> = Map(), end: Size = 0 }
 
 // What was recorded wins over the template, which may have changed since.
 pub fn Release.standing(self, target: Target) -> Standing {
@@ -55,7 +55,7 @@ fn parse_release(entry: Entry, known: [Target]) -> Release {
     recorded[name] = parse_standing(target, stamp)
   }
 
-  Release { version, recorded }
+  Release { version, recorded, end: entry.end }
 }
 
 fn parse_standing(target: Target, text: Str) -> Standing {

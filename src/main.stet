@@ -6,6 +6,7 @@ import ./approval
 import ./audits
 import ./bumps
 import ./decoding
+import ./freezing
 import ./history { Release }
 import ./lines { BadLine }
 import ./marks { Mark, Refused }
@@ -19,9 +20,10 @@ import ./versions { StageName }
 // Any other way to print would choose its own exit code for lost output.
 claim never uses Stdout except [io.write_stdout, cli.read, cli.report]
 
-// Only record writes, and only by an update, which takes its turn and replaces the whole file.
+// Only these commands write, and only by an update, which takes its turn and replaces the whole
+// file.
 claim never uses files except [files.read, io.update]
-claim never uses io.update except [record]
+claim never uses io.update except [record, freeze]
 
 // An empty history is what a failed command in a pipe leaves. So it's never audited, and it's used
 // for an approval exactly when the command line has --first.
@@ -44,6 +46,8 @@ type Command =
   | approve(version: Text, history: cli.FileOrDash, ApproveOptions)
   // approve a new version, and add its stamps to the history
   | record(version: Text, history: cli.FileOrDash, ApproveOptions)
+  // add today's stamps to each line of a history that lacks them
+  | freeze(history: cli.FileOrDash, TargetOptions)
   // report a history's collisions and reversed pairs, and the room left in each field
   | audit(history: cli.FileOrDash, TargetOptions)
 
@@ -282,6 +286,50 @@ fn record(text: Str, file: cli.FileOrDash, options: ApproveOptions) -> Outcome {
   :done
 }
 
+fn freeze(file: cli.FileOrDash, options: TargetOptions) -> Outcome {
+  known = read_targets(options.targets)
+  chosen = choose(known, options.only)
+  path = file.path() else {
+    frozen = frozen_history(file, io.read_stdin(), known, chosen) catch Refused(refused) {
+      return refuse(refused)
+    }
+
+    io.write_stdout(frozen)
+    return :done
+  }
+
+  var written: List<u8>? = none
+  io.update(path, found => {
+    contents = found else fail io.error(path, :missing)
+    frozen = frozen_history(file, contents, known, chosen)
+    written = if frozen == contents { none } else { frozen }
+    frozen
+  }) catch e {
+    match e {
+      Refused(refused) => return refuse(refused)
+      BadInput(problem) => fail problem
+      io.Error(error) => fail failure_to_update(path, written, error)
+    }
+  }
+
+  :done
+}
+
+fn frozen_history(
+  file: cli.FileOrDash,
+  contents: [u8],
+  known: [Target],
+  chosen: [Target],
+) -> List<u8> {
+  releases = parse_history(file, contents, known)
+  check_not_empty(releases)
+  freezing.freeze(contents, releases, chosen)
+}
+
+fn check_not_empty(releases: [Release]) {
+  if releases.is_empty() { fail BadInput { message: "the history has no releases" } }
+}
+
 fn audit(file: cli.FileOrDash, options: TargetOptions) -> Outcome {
   // Each chosen target is audited against the whole history.
   claim before audits.audit(_, past) { last read_history returned all and identical(all, past) }
@@ -296,7 +344,7 @@ fn audit(file: cli.FileOrDash, options: TargetOptions) -> Outcome {
   known = read_targets(options.targets)
   chosen = choose(known, options.only)
   releases = read_history(file, known)
-  if releases.is_empty() { fail BadInput { message: "the history has no releases" } }
+  check_not_empty(releases)
 
   var outcome = Outcome.done
   print_in_batches(write => {
@@ -320,6 +368,7 @@ fn run(command: Command) -> Outcome {
     :decode(target, stamp, options) => decode(target, stamp, options)
     :approve(version, file, options) => approve(version, file, options)
     :record(version, file, options) => record(version, file, options)
+    :freeze(file, options) => freeze(file, options)
     :audit(file, options) => audit(file, options)
   }
 }

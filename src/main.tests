@@ -433,12 +433,60 @@ test "record leaves alone a history that it can't use" with scenarios {
   })
 }
 
+test "freeze rewrites a file, or prints what's piped in" with scenarios {
+  past = "# shipped\r\nv3.9.0   android=0390  windows=-\r\n\r\n4.1.0-rc\n4.1.0-rc.0#again\n"
+    + "  4.1.0+b2 android=40101950  # by hand\n4.1.1"
+  frozen = "# shipped\r\nv3.9.0   android=0390  windows=- store=3.9.0.0\r\n\r\n"
+    + "4.1.0-rc windows=4.1.0.3000 android=40100300 store=-\n"
+    + "4.1.0-rc.0 windows=4.1.0.3000 android=40100300 store=-#again\n"
+    + "  4.1.0+b2 android=40101950 windows=4.1.0.9000 store=4.1.0.0  # by hand\n"
+    + "4.1.1 windows=4.1.1.9000 android=40101900 store=4.1.1.0"
+  with_tool(() => {
+    expect run_command("freeze - -t three", input: past) == CommandResult { stdout: frozen }
+    write_file("past", past)
+    expect run_command("freeze past -t three") == CommandResult {} and read_file("past") == frozen
+  })
+}
+
+test "freeze needs a stamp for each chosen target, and for no other" with scenarios {
+  with_tool(() => {
+    past = "4.0.0\n4.0.100\n4.1.0\n"
+    write_file("past", past)
+    for source in ["past", "-"] {
+      expect run_command("freeze {source} -t three", input: past)
+        == refused(["android: can't freeze 4.0.100, as patch 100 is above its field's limit of 99"])
+    }
+
+    expect read_file("past") == past
+    expect run_command("freeze past -t three --only store") == CommandResult {}
+    expect read_file("past")
+      == "4.0.0 store=4.0.0.0\n4.0.100 store=4.0.100.0\n4.1.0 store=4.1.0.0\n"
+  })
+}
+
+test "freeze leaves alone a history that it can't use" with scenarios {
+  with_tool(() => {
+    expect run_command("freeze gone -t three") == unusable(`"gone": no such file or folder`)
+    expect read_file("gone") is none
+    expect run_command("freeze - -t three") == unusable("the history has no releases")
+    for (past, message) in [
+      ("# None yet\n", "the history has no releases"),
+      ("4.0.0\n4.0.100\n4.1.0 ios=1", "past:3: no target is named 'ios'"),
+    ] {
+      write_file("past", past)
+      expect run_command("freeze past -t three") == unusable(message) and read_file("past") == past
+    }
+  })
+}
+
 // The commands that write.
 table Writer | command: Str {
   everywhere | "record 4.2.0 history -t three"
   one_target | "record 4.2.0+b history -t three --only android"
   later      | "record 4.3.0 history -t three"
   first      | "record 1.0.0 new -t three --first"
+  freeze_all | "freeze history -t three"
+  freeze_one | "freeze history -t three --only store"
 }
 
 test "two commands at once act as if one ran after the other" (first: Writer, second: Writer)
@@ -547,6 +595,33 @@ test "record answers as approve does, and its line reads back as just those stam
         expect added.standing(target) == :not_shipped
       }
     }
+  })
+}
+
+test "freezing agrees with the model, and changes no answer" (
+  world: World,
+  new: SmallVersion,
+  only: Bit?,
+) with scenarios {
+  in_world(world, () => {
+    questions: List<Text> = [
+      "audit history -t targets",
+      "approve {new.written()} history -t targets --only first",
+      "approve {new.written()} history -t targets --only second",
+    ]
+    answers = questions.map(question => run_command(question))
+
+    var command = "freeze history -t targets"
+    if only is some(at) { command += " --only {target_names[at]}" }
+    expected = world.frozen_file(only)
+    exit_code = if world.lines.is_empty() { 2 } else if expected is none { 1 } else { 0 }
+    for _ in 0..2 {
+      frozen = run_command(command)
+      expect (frozen.exit_code, frozen.stdout) == (exit_code, "")
+      expect read_file("history") == (expected else world.history_file())
+    }
+
+    expect questions.map(question => run_command(question)) == answers
   })
 }
 

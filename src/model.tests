@@ -143,6 +143,27 @@ pub fn World.history_file(self) -> Text {
   text
 }
 
+// Returns none if a stamp that's needed is refused.
+pub fn World.frozen_file(self, only: Bit?) -> Text? {
+  var text = ""
+  for index, written in @history_file().lines() {
+    line = @lines[index]
+    text += written
+    for at, name in target_names {
+      if (only else at) != at or line.records[at] != :nothing { continue }
+      if @targets[at].skips(line.version) {
+        text += " {name}=-"
+      } else {
+        text += " {name}={dotted(try @targets[at].stamp(line.version))}"
+      }
+    }
+
+    text += "\n"
+  }
+
+  text
+}
+
 pub fn World.shipped_to(self, at: Int) -> List<Shipped> {
   @lines.filter_map(line => match line.records[at] {
     :nothing if @targets[at].skips(line.version) => none

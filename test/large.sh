@@ -37,3 +37,14 @@ test "$(head -n 1 out)" = 'store: 3 releases, 1 collision, 0 reversed pairs, 1 r
 awk 'BEGIN { for (n = 0; n < 400000; n++) print "1.0." n "-rc" }' > history
 timeout 20 "$PROGRAM" audit history -t targets > out || test $? = 1
 test "$(head -n 1 out)" = 'store: 400,000 releases, 0 collisions, 0 reversed pairs, 400,000 refused'
+
+# A million lines are frozen in seconds, and a release can then be recorded after them.
+echo 'store {major:3d}{minor:2d}{patch:2d}' > targets
+awk 'BEGIN { for (n = 0; n < 1000000; n++) print int(n / 10000) "." int(n / 100) % 100 "." n % 100 }' \
+  > history
+awk '{ print $0 " store=" NR - 1 } END { print "100.0.0 store=1000000" }' history > expected
+timeout 20 "$PROGRAM" freeze - -t targets < history > out
+timeout 20 "$PROGRAM" freeze history -t targets
+cmp history out
+test "$(timeout 20 "$PROGRAM" record 100.0.0 history -t targets)" = store=1000000
+cmp history expected
