@@ -56,6 +56,27 @@ pub fn approve(target: Target, version: Version, releases: [Release]) -> Stamp {
 }
 
 pub fn approve_all(chosen: [Target], version: Version, releases: [Release]) -> List<Mark> {
+  claim succeeds
+    == (any target in chosen { not target.skips(version) } and every target in chosen {
+      target.skips(version) or approve(target, version, releases) succeeds
+    })
+
+  claim if succeeds {
+    result.size == chosen.size and every at, target in chosen {
+      result[at].name == target.name
+        and if target.skips(version) {
+          result[at].stamp is none
+        } else {
+          result[at].stamp == approve(target, version, releases)
+        }
+    }
+  }
+
+  // A final release is never skipped.
+  claim if succeeds and version.prerelease.size == 0 {
+    every mark in result { mark.stamp is not none }
+  }
+
   marks.collect(chosen, version, target => approve(target, version, releases))
 }
 

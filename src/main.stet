@@ -216,20 +216,17 @@ fn decode(name: Str, text: Str, options: DecodeOptions) -> Outcome {
 
 fn approve(text: Str, file: cli.FileOrDash, options: ApproveOptions) -> Outcome {
   // Each chosen target is asked about the given version and the whole history.
-  claim before approval.approve(_, asked, past) {
-    versions.parse(text) == asked and last read_history returned all and identical(all, past)
+  claim before approval.approve_all(asked_of, asked, past) {
+    versions.parse(text) == asked
+      and last choose returned all_chosen
+      and identical(all_chosen, asked_of)
+      and last read_history returned all
+      and identical(all, past)
   }
 
-  claim if succeeds and result == :done {
-    last choose returned all and every target in all {
-      target.skips(versions.parse(text)) or approval.approve(target, _, _) returned _
-    }
-  }
-
-  claim if approval.approve failed _ { io.write_stdout never called }
-  claim if succeeds {
-    (result == :done) == (approval.approve called and approval.approve never failed)
-  }
+  claim before io.write_stdout(_) { last approval.approve_all returned _ }
+  claim approval.approve_all.calls.size <= 1
+  claim if succeeds { (result == :done) == (approval.approve_all returned _) }
 
   version = versions.parse(text)
   known = read_targets(options.targets)
@@ -255,6 +252,13 @@ fn check_first(options: ApproveOptions, releases: [Release]) {
 }
 
 fn record(text: Str, file: cli.FileOrDash, options: ApproveOptions) -> Outcome {
+  claim before approval.approve_all(asked_of, asked, _) {
+    versions.parse(text) == asked and last choose returned all and identical(all, asked_of)
+  }
+
+  claim before io.write_stdout(_) { io.update returned _ }
+  claim if succeeds { (result == :done) == (io.update returned _) }
+
   version = versions.parse(text)
   known = read_targets(options.targets)
   chosen = choose(known, options.only)
@@ -263,6 +267,16 @@ fn record(text: Str, file: cli.FileOrDash, options: ApproveOptions) -> Outcome {
   // The approval is inside the update, so that no other run can record between it and the save.
   var approved = List<Mark>(), written: List<u8>? = none
   io.update(path, found => {
+    // Nothing is saved unless it's approved against all that the file has now, which is kept.
+    claim if succeeds {
+      history.parse(found else [], known) returns past
+        and approval.approve_all(chosen, version, past) returns new
+        and approved == new
+        and result == history.with_release(found else [], version, known, new)
+    }
+
+    claim if succeeds and found is some(kept) { result.starts_with(kept) }
+
     if found is none and not options.first { fail io.error(path, :missing) }
     contents = found else []
     releases = parse_history(file, contents, known)
