@@ -127,3 +127,18 @@ fn custom_stamp(release: Release, target: Target) -> Stamp? {
   usual = stamps.translate(target, release.version) catch _ { return stamp }
   if stamp == usual { none } else { stamp }
 }
+
+pub proof fn only_standings_decide(a: [Release], b: [Release], target: Target) {
+  require history.have_same_standings(a, b, target)
+
+  claim is_blocked(a, target) == is_blocked(b, target)
+
+  prove (latest_version(a, target) is none) == (latest_version(b, target) is none)
+
+  if latest_version(a, target) is some(one) and latest_version(b, target) is some(other) {
+    prove not one.is_before(other) and not other.is_before(one)
+    versions.order_is_total(one, other, other)
+  }
+
+  prove next_shipment(a, target) == next_shipment(b, target)
+}

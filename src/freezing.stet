@@ -1,8 +1,12 @@
 // Writes into a history the stamps that its releases are taken to have, so that a later change of
 // template can't alter them.
-import ./history { Release }
+import ./approval
+import ./audits
+import ./blocking
+import ./history { Release, Standing }
 import ./marks { Mark, Refused }
 import ./targets { Target }
+import ./versions { Version }
 
 // `releases` have to be the ones that were read from `file`.
 pub fn freeze(file: [u8], releases: [Release], chosen: [Target]) -> List<u8> {
@@ -18,6 +22,24 @@ pub fn freeze(file: [u8], releases: [Release], chosen: [Target]) -> List<u8> {
 }
 
 fn missing_marks(release: Release, chosen: [Target]) -> List<Mark> {
+  claim succeeds == every target in chosen {
+    release.recorded.has(target.name) or release.standing(target) is not :unknown(_)
+  }
+
+  claim if succeeds {
+    every mark in result {
+      not release.recorded.has(mark.name) and any target in chosen {
+        target.name == mark.name and standing_of(mark) == release.standing(target)
+      }
+    }
+  }
+
+  claim if succeeds {
+    every target in chosen {
+      release.recorded.has(target.name) or any mark in result { mark.name == target.name }
+    }
+  }
+
   var missing = List<Mark>()
   for target in chosen {
     if not release.recorded.has(target.name) { missing.push(mark_for(release, target)) }
@@ -34,4 +56,57 @@ fn mark_for(release: Release, target: Target) -> Mark {
       reasons: ["{target.name}: can't freeze {release.version}, as {refusal}"],
     }
   }
+}
+
+spec fn standing_of(mark: Mark) -> Standing {
+  if mark.stamp is some(stamp) { :shipped(stamp) } else { :not_shipped }
+}
+
+// True if `frozen` is the release with these marks added. That a frozen line is read in this way is
+// only tested.
+spec fn has_gained(frozen: Release, release: Release, added: [Mark]) -> Bool {
+  frozen.version == release.version and every name: Text {
+    if added.first_where(mark => mark.name == name) is some(new) {
+      frozen.recorded.get(name) == standing_of(new)
+    } else {
+      frozen.recorded.get(name) == release.recorded.get(name)
+    }
+  }
+}
+
+pub proof fn freezing_keeps_every_standing(
+  release: Release,
+  frozen: Release,
+  chosen: [Target],
+  target: Target,
+) {
+  require every other in chosen {
+    if other.name == target.name { identical(other, target) }
+  }
+
+  claim if missing_marks(release, chosen) returns added and has_gained(frozen, release, added) {
+    frozen.standing(target) == release.standing(target)
+  }
+}
+
+pub proof fn freezing_again_adds_nothing(release: Release, frozen: Release, chosen: [Target]) {
+  claim if missing_marks(release, chosen) returns added and has_gained(frozen, release, added) {
+    missing_marks(frozen, chosen) returns again and again.size == 0
+  }
+}
+
+// So it makes no difference whether a stamp is recorded, or comes from the template.
+pub proof fn only_standings_decide(
+  releases: [Release],
+  frozen: [Release],
+  target: Target,
+  version: Version,
+) {
+  require history.have_same_standings(releases, frozen, target)
+
+  claim (approval.approve(target, version, frozen) succeeds)
+    == (approval.approve(target, version, releases) succeeds)
+  claim audits.audit(target, frozen).is_clean() == audits.audit(target, releases).is_clean()
+
+  blocking.only_standings_decide(releases, frozen, target)
 }

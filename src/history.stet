@@ -40,6 +40,13 @@ pub fn Release.has_shipped(self, target: Target) -> Bool {
   standing is not :not_shipped
 }
 
+// True if two histories differ at most in which of the target's stamps are written down.
+pub spec fn have_same_standings(a: [Release], b: [Release], target: Target) -> Bool {
+  a.size == b.size and every at in 0..a.size {
+    a[at].version == b[at].version and a[at].standing(target) == b[at].standing(target)
+  }
+}
+
 pub fn parse(file: [u8], known: [Target]) -> List<Release> {
   var releases = List<Release>()
   lines.each_entry(file, entry => releases.push(parse_release(entry, known)))
