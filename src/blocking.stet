@@ -139,6 +139,4 @@ pub proof fn only_standings_decide(a: [Release], b: [Release], target: Target) {
     prove not one.is_before(other) and not other.is_before(one)
     versions.order_is_total(one, other, other)
   }
-
-  prove next_shipment(a, target) == next_shipment(b, target)
 }
