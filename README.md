@@ -33,11 +33,13 @@ Build it with `stet release -o out/stamp`, and put out/ on your PATH.
 | `translate VERSION` | Each target's stamp |
 | `decode TARGET STAMP` | Every version with that stamp, with `x` for a number that the template leaves out |
 | `approve VERSION HISTORY` | Each target's stamp, if it's new and keeps its order against every release |
+| `record VERSION HISTORY` | The same as `approve`, once it has added the stamps to the history |
+| `freeze HISTORY` | Nothing. It adds today's stamps to the lines that lack them. With `-`, it prints the frozen history |
 | `audit HISTORY` | Collisions, reversed pairs, refused releases, a blocked next version, and each field's room. The stage's room is the unused ranks below final |
 
-`translate` and `approve` print no stamps if any target refuses. With `--only NAME` they use one
-target, and print its bare stamp. The exit code is 0 for success, 1 for a refusal or an audit that
-found a fault, and 2 for input that can't be used or output that can't be written.
+`translate`, `approve` and `record` print no stamps if any target refuses. With `--only NAME` they
+use one target, and print its bare stamp. The exit code is 0 for success, 1 for a refusal or an audit
+that found a fault, and 2 for input that can't be used or output that can't be written or saved.
 
 ## Targets
 Each line of the `-t` file has a name, a template, and any ranks and settings. `#` starts a comment.
@@ -66,11 +68,55 @@ Each line of the `-t` file has a name, a template, and any ranks and settings. `
 Each line has one version, in any order. `-` in place of the file reads standard input, so you can
 pipe in `git tag`. A release is taken to have the stamp that today's template gives it, unless its
 line records another, as in `3.9.0 android=390`. `windows=-` says that it never shipped there.
-Record the stamps that `approve` prints, and a later change of template is checked against them.
 
-A history with no entries is what a failed `git tag |` leaves, so `approve` and `audit` exit with 2.
-For a real first release, pass `approve --first`. That exits with 2 on any other history, so it
-can't be left in a script. A line such as `1.0.0 android=-` is an entry.
+A history with no entries is what a failed `git tag |` leaves, so a command that reads one exits
+with 2. For a real first release, pass `--first` to `approve` or `record`. That exits with 2 on any
+other history, so it can't be left in a script. A line such as `1.0.0 android=-` is an entry.
+
+## Keeping a history
+### Start it from tags
+    $ git tag | stamp freeze - -t targets.txt > releases.txt
+    $ cat releases.txt
+    v4.0.0 windows=4.0.0.9000 android=40000900
+    v4.1.0 windows=4.1.0.9000 android=40100900
+
+Correct any line whose release shipped with another stamp, or with none (`NAME=-`), and run `audit`.
+If a template refuses a tag, `freeze` names it, prints no history and exits with 1. Then save the tags
+in a file, fill in that one's stamp by hand, and freeze the file. Collisions and reversed pairs don't
+stop it. If you have no tags yet, `record --first` creates the file.
+
+### Record a release
+    $ stamp record v4.2.0-rc.3 releases.txt -t targets.txt
+    windows=4.2.0.3003
+    android=40200303
+    $ stamp record 4.2.0 releases.txt -t targets.txt --only android
+    40200900
+    $ tail -n 2 releases.txt
+    4.2.0-rc.3 windows=4.2.0.3003 android=40200303
+    4.2.0 windows=- android=40200900
+
+With `--only` the other targets are marked `-`, so each can be recorded later, on another line. The
+history has to be a file, and not `-`.
+
+### Change a template
+Freeze first, so that every release keeps the stamp that the old template gave it. Then edit the
+template, and audit to see whether the next version can still ship.
+
+    $ stamp freeze releases.txt -t targets.txt
+    $ $EDITOR targets.txt
+    $ stamp audit releases.txt -t targets.txt
+
+The target has to keep its name and its count of dotted numbers, or its recorded stamps can't be read.
+
+### If something goes wrong
+`record` and `freeze` only add to a history, and keep every byte that it had. Runs on one file take
+turns, so of two that record the same release, just one succeeds. An editor doesn't wait its turn.
+They replace the whole file, so they need to write in its folder, and a crash leaves the old history
+or the new. A symbolic link is followed, but another hard link keeps the old history.
+
+A refusal, bad input or a failure to save leaves the file as it was, unless the disk fails at the
+last step, once the new file is in place. In that case, or if `record` has saved but can't print, the
+command exits with 2, and its message says that the change was made.
 
 ## Audits
 Lines whose versions differ at most in build metadata are one release. For each target, those of its
@@ -119,7 +165,14 @@ return, and translating is also proved never to crash or overflow.
 **Histories**
 - A stamp is approved exactly when every release that shipped to the target has a known, different
   stamp, on the same side of it as its version is. `approve` passes only if each chosen target
-  approved the given version against the whole history, and prints no stamp if one objects.
+  skips the given version or approves it against the whole history, and not all of them skip it.
+  Otherwise it prints no stamp.
+- `record` saves only if that same approval passes against all that the file then holds. What it saves
+  starts with those bytes, and it prints only after the save has succeeded.
+- The stamps and `-` marks that `freeze` picks for a release are those that it was taken to have.
+  Recording them changes neither what's approved nor whether an audit passes, and leaves none to add.
+- `prereleases=skip` never skips a final release or hides a recorded stamp.
+- No command but `record` and `freeze` writes a file.
 - An empty history is never audited. Nothing is approved against one unless `--first` was given, or
   against any other if it was.
 - An audit finds every pair of stamps that tie or are reversed against their releases' order, and no
@@ -136,15 +189,20 @@ written. The standard is as src/grammar.stet and src/precedence.stet state it, a
 its own examples of order.
 
 The rest is only tested:
-- Reading the targets and the history, including each width, rank and `max=`, and that a sound
+- Reading the targets and the history, including each width, rank and setting, and that a sound
   template is accepted.
 - Reading the command line, and passing its `-t` and `--only` on to the choice of targets.
+- That the line which `record` adds reads back as just the approved stamps, and how it ends.
+- That `freeze` writes what it picked in the right place, that it reads back, that every other byte
+  stays, and that an audit's whole report stays the same.
+- Taking turns, and what a crash or a failing disk leaves. These are simulated at each file
+  operation, and test/turns.sh races real processes.
 - Reading a stamp, and spelling stamps and decoded versions.
 - Telling collisions from reversed pairs, the reason that's given for a refusal, and measuring room.
 - Counting releases, and that a repeated line leaves the whole report as it was.
 - Which release a `blocked:` line names, if several have the highest stamp.
 - The text that's printed, including that it has the approved stamps, and the exit codes.
 
-`translate`, `approve` and `audit` are also compared with a plain model, src/model.tests, on
-generated templates and histories. test/large.sh and test/growth.sh run histories of up to 500,000
-lines.
+`translate`, `approve`, `record`, `freeze` and `audit` are also compared with a plain model,
+src/model.tests, on generated templates and histories. test/large.sh and test/growth.sh run histories
+of up to a million lines.
