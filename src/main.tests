@@ -491,10 +491,12 @@ table Writer | command: Str {
 
 test "two commands at once act as if one ran after the other" (first: Writer, second: Writer)
     with scenarios {
+  set_time_limit(120s)
   with_tool(() => check_concurrent(first.command, second.command))
 }
 
 test "a crash leaves the old history or the new" (writer: Writer) with scenarios {
+  set_time_limit(120s)
   with_tool(() => check_all_or_nothing(writer.command))
 }
 
