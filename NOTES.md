@@ -1,10 +1,10 @@
 # Notes
 
 ## Open questions
-- **Should a change be undone if something fails after the new history is in place?** It isn't, since
-  another run may have relied on it by then. That happens if the disk fails at a save's last step,
-  syncing the folder, or if `record` can't print. The command exits with 2, and its message says that
-  the history has changed. The first case falls short of "a failure to save leaves the file as it was".
+- **What should `bump pre` give for `rc9`?** Adding one gives `rc10`, which sorts before `rc9`, since
+  Semantic Versioning compares words by their spelling. That would break rule 7 or 8, so the bump is
+  refused, as it is for any joined number that's all nines. `rc09` and `rc19` bump as usual. It could
+  give `rc9.1` instead, which is later but isn't joined.
 
 ## Rules that must always hold
 1. A prerelease sorts before its final release, both as a version and as a stamp.
@@ -31,17 +31,28 @@
     changes nothing. It only adds to entries, and every other byte stays.
 16. `prereleases=skip` never skips a final release or hides a recorded stamp.
 17. Only `record` and `freeze` write a file. A refusal, bad input or a failure to save leaves it as it
-    was, apart from the open question's case. A crash leaves the old history or the new. `record`
-    prints only once it has saved.
+    was, apart from rule 19's case. A crash leaves the old history or the new. `record` prints only
+    once it has saved.
 18. Runs on one file take turns. None loses another's work, and of two that record the same release,
     just one succeeds.
+19. Once the new history is in place, the change is never undone. If syncing the folder then fails, or
+    `record` can't print, the command exits with 2, and its message says that the change was made.
+20. `bump pre` never changes the major, minor or patch.
+21. The rules for joined words, such as `rc3`, affect no bump that has neither a joined prerelease nor
+    a joined stage.
 
 ## Other rules
 - A version may start with a `v`, which isn't printed. Its numbers, and a stamp's, are below 2^63.
-- Stage names are case-sensitive. `rc3` is a stage of its own, and not `rc.3`. A stage that's named
-  `final` or `max` can't be given a rank.
+- Stage names are case-sensitive. To a target, `rc3` is a stage of its own, and not `rc.3`. A stage
+  that's named `final` or `max` can't be given a rank.
 - Bumping the major, minor or patch always raises that number, even from a prerelease. A bump drops
-  build metadata, starts a new stage at 1, and refuses to go back to an earlier stage.
+  build metadata, starts a new stage at 1 unless it's joined, and refuses to go back to an earlier stage.
+- `bump pre` adds one to a joined prerelease's number, and keeps its width. Its stage may be named by
+  its letters or by the whole word. `rc3.1` isn't joined, so its stage is `rc3`, and not `rc`.
+- From a joined prerelease, only `pre` keeps the style, and only for a new stage that's all letters.
+  It doesn't keep the width: from `beta07`, `--stage rc` gives `rc1`, and `--stage rc-x` gives `rc-x.1`.
+- A joined `--stage` that isn't the current word is a new stage, and is used as it stands, whatever the
+  size of its number. It's ordered by its spelling, so `pre` goes from `rc3` to `rc5`, but not to `rc10`.
 - A stamp is printed without leading zeros, and may be read with them.
 - A recorded stamp needs as many dotted numbers as its target's template, but needn't fit its fields.
 - An option that's given twice stops the command.
