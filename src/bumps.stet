@@ -1,4 +1,5 @@
 // Works out the version that comes next.
+import ./joined { is_joined }
 import ./versions { Identifier, Natural, StageName, Version }
 
 pub type Step = major | minor | patch | pre | final
@@ -45,6 +46,7 @@ spec fn has_numbers(version: Version, major: Int, minor: Int, patch: Int) -> Boo
 // True if this is the stage's first prerelease, or with no stage, a final release.
 spec fn starts(prerelease: [Identifier], stage: StageName?) -> Bool {
   name = stage else return prerelease.size == 0
+  if is_joined(name) { return prerelease is [only] and only.word == name }
   prerelease is [first, count] and first.word == name and count.number == 1
 }
 
@@ -97,6 +99,7 @@ fn next_prerelease(current: List<Identifier>, stage: StageName?) -> List<Identif
 }
 
 fn start_of(stage: StageName) -> List<Identifier> {
+  if joined.split(stage) is not none { return [Identifier { word: stage }] }
   [Identifier { word: stage }, Identifier { number: 1 }]
 }
 

@@ -29,3 +29,22 @@ test "a bump that can't go forward is refused" {
   expect bumped("4.2.9223372036854775807", :patch) fails Refusal.huge_number
   expect bumped("4.2.0-rc.9223372036854775807", :pre) fails Refusal.huge_number
 }
+
+test "a new stage that's joined is used as it stands" {
+  expect bumped("4.1.0", :major, "rc01") == "5.0.0-rc01"
+  expect bumped("4.1.0", :minor, "rc1") == "4.2.0-rc1"
+  expect bumped("4.1.0-rc3", :patch, "rc3") == "4.1.1-rc3"
+  expect bumped("4.1.0", :patch, "rc9223372036854775808") == "4.1.1-rc9223372036854775808"
+
+  current = each("7", "beta.2", "beta12", "rc", "rc.7", "rc3", "rc3.1")
+  expect bumped("4.2.0-{current}", :pre, "rc5") == "4.2.0-rc5"
+}
+
+test "a joined stage never takes a prerelease back" {
+  expect bumped("4.2.0-rc3.1", :pre, "rc3") == "4.2.0-rc3.2"
+  expect bumped(
+    "4.2.0-rc3",
+    :pre,
+    each("beta4", "rc2", "rc03", "rc10", "RC4"),
+  ) fails Refusal.earlier_stage
+}

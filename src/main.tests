@@ -56,6 +56,12 @@ test "bump prints the next version" with scenarios {
   })
 }
 
+test "bump keeps a joined prerelease's style" with scenarios {
+  with_tool(() => {
+    expect run_command("bump minor 4.1.0 --stage rc1") == printed("4.2.0-rc1")
+  })
+}
+
 test "explain shows how each target stamps a version, or why it can't" with scenarios {
   with_tool(() => {
     expect run_command("explain 4.100.0 -t targets") == printed("""
