@@ -1,5 +1,5 @@
 // Works out the version that comes next.
-import ./joined { is_joined }
+import ./joined { Joined, after_letters, is_joined, leading_letters }
 import ./versions { Identifier, Natural, StageName, Version }
 
 pub type Step = major | minor | patch | pre | final
@@ -9,6 +9,7 @@ pub table Refusal  | message: Str {
   earlier_stage    | "that stage sorts before the one that it's in"
   final_with_stage | "a final release has no stage"
   huge_number      | "the number can't go any higher"
+  all_nines        | "one more digit would make it sort earlier, as rc10 does before rc9"
 }
 
 // True if there's a later version that this step asks for.
@@ -23,8 +24,15 @@ spec fn can_bump(version: Version, step: Step, stage: StageName?) -> Bool {
 }
 
 spec fn can_advance(current: [Identifier], stage: StageName?) -> Bool {
+  if current is [only] and is_joined(only.word) { return can_advance_joined(only.word, stage) }
   if stage is some(name) and name != current[0].word { return current[0].word < name }
   current[current.size - 1].number < Int.max_value()
+}
+
+spec fn can_advance_joined(word: Str, stage: StageName?) -> Bool {
+  if stage is some(name) and name != word and name != leading_letters(word) { return word < name }
+  digits = after_letters(word)
+  value_of_digits(digits, 10) < Int.max_value() and any digit in digits { digit != '9' }
 }
 
 spec fn is_next(next: Version, version: Version, step: Step, stage: StageName?) -> Bool {
@@ -52,10 +60,26 @@ spec fn starts(prerelease: [Identifier], stage: StageName?) -> Bool {
 
 // A new stage starts again. Otherwise a number at the end goes up by one, or a 1 is added.
 spec fn follows(next: [Identifier], current: [Identifier], stage: StageName?) -> Bool {
+  if current is [only] and is_joined(only.word) { return follows_joined(next, only.word, stage) }
   last = current.last() else return false
   if stage is some(name) and name != current[0].word { return starts(next, stage) }
   kept = if last.word == "" { current.size - 1 } else { current.size }
   next.size == kept + 1 and next[..kept] == current[..kept] and next[kept].number == last.number + 1
+}
+
+// A new stage of letters is joined to a 1. Otherwise the number goes up by one, in as many digits.
+spec fn follows_joined(next: [Identifier], word: Str, stage: StageName?) -> Bool {
+  if stage is some(name) and name != word and name != leading_letters(word) {
+    if name != leading_letters(name) { return starts(next, stage) }
+    return next is [first] and first.word.bytes == name.bytes + ['1']
+  }
+
+  next is [only]
+    and is_joined(only.word)
+    and only.word.size == word.size
+    and leading_letters(only.word) == leading_letters(word)
+    and value_of_digits(after_letters(only.word), 10)
+      == value_of_digits(after_letters(word), 10) + 1
 }
 
 // With a stage, the result is a prerelease in that stage. Build metadata is dropped.
@@ -63,6 +87,7 @@ pub fn bump(version: Version, step: Step, stage: StageName?) -> Version {
   claim if succeeds { version.is_before(result) and result.build == "" }
   claim succeeds == can_bump(version, step, stage)
   claim if succeeds { is_next(result, version, step, stage) }
+  claim if succeeds and step == :pre { result.final_release() == version.final_release() }
 
   Version { major, minor, patch, .. } = version
   prerelease: List<Identifier> = if stage is some(name) { start_of(name) } else { [] }
@@ -82,6 +107,10 @@ fn next_prerelease(current: List<Identifier>, stage: StageName?) -> List<Identif
   claim if succeeds { current < result and follows(result, current, stage) }
   claim succeeds == can_advance(current, stage)
 
+  if current is [only] and joined.split(only.word) is some(parts) {
+    return next_joined(only.word, parts, stage)
+  }
+
   if stage is some(name) and name != current[0].word {
     if name < current[0].word { fail Refusal.earlier_stage }
     return start_of(name)
@@ -96,6 +125,23 @@ fn next_prerelease(current: List<Identifier>, stage: StageName?) -> List<Identif
   }
 
   next
+}
+
+fn next_joined(word: Str, parts: Joined, stage: StageName?) -> List<Identifier> {
+  if stage is some(name) and name != word and name != parts.letters {
+    if name < word { fail Refusal.earlier_stage }
+    if name.bytes.all(c => c.is_letter()) { return [Identifier { word: "{name}1" }] }
+    return start_of(name)
+  }
+
+  [Identifier { word: parts.letters + next_digits(parts.digits) }]
+}
+
+// Words sort by their spelling, so a higher number is only later if it has no more digits.
+fn next_digits(digits: Str) -> Text {
+  number = digits.parse_digits(10) else fail Refusal.huge_number
+  if digits.bytes.all(digit => digit == '9') { fail Refusal.all_nines }
+  successor(number).zero_pad(digits.size)
 }
 
 fn start_of(stage: StageName) -> List<Identifier> {

@@ -48,3 +48,46 @@ test "a joined stage never takes a prerelease back" {
     each("beta4", "rc2", "rc03", "rc10", "RC4"),
   ) fails Refusal.earlier_stage
 }
+
+test "a joined prerelease counts up in its own width, whether or not its stage is named" {
+  (current, next) = each(
+    ("rc0", "rc1"),
+    ("rc3", "rc4"),
+    ("rc07", "rc08"),
+    ("rc09", "rc10"),
+    ("rc0099", "rc0100"),
+    ("rc989", "rc990"),
+    ("rc0000000000000000000000009", "rc0000000000000000000000010"),
+    ("rc9223372036854775806", "rc9223372036854775807"),
+  )
+
+  expect bumped("4.2.0-{current}+b7", :pre) == "4.2.0-{next}"
+  expect bumped("4.2.0-{current}", :pre, StageName.of(each("rc", current))) == "4.2.0-{next}"
+}
+
+test "a joined number isn't bumped to one that sorts before it" {
+  (current, next) = each(("rc9", "rc10"), ("beta99", "beta100"))
+  expect versions.parse("4.2.0-{next}").is_before(versions.parse("4.2.0-{current}"))
+  expect bumped("4.2.0-{current}", :pre) fails Refusal.all_nines
+  expect bumped("4.2.0-rc9", :pre, each("rc", "rc9")) fails Refusal.all_nines
+}
+
+test "a joined number isn't bumped to 2^63 or more" {
+  number = each("9223372036854775807", "09223372036854775807", "9223372036854775808")
+  expect bumped("4.2.0-rc{number}", :pre) fails Refusal.huge_number
+}
+
+test "from a joined prerelease, pre joins a new stage that's all letters to a 1" {
+  current = each("beta12", "beta07", "beta9", "r5", "RC3", "beta9223372036854775808")
+  expect bumped("4.2.0-{current}", :pre, "rc") == "4.2.0-rc1"
+  expect bumped("4.2.0-{current}", :pre, "rc-x") == "4.2.0-rc-x.1"
+  expect bumped("4.2.0-{current}", :minor, "rc") == "4.3.0-rc.1"
+  expect bumped("4.2.0-rc3", :pre, each("beta", "r", "RC")) fails Refusal.earlier_stage
+}
+
+test "a prerelease that only looks joined keeps to dots" {
+  word = each("rc-3", "rc3a", "3rc4", "beta.rc3", "rc3.fix2")
+  expect bumped("4.2.0-{word}", :pre) == "4.2.0-{word}.1"
+  expect bumped("4.2.0-beta3.1", :pre, "rc") == "4.2.0-rc.1"
+  expect bumped("4.2.0-rc3.1", :pre, "rc") fails Refusal.earlier_stage
+}
