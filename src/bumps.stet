@@ -1,5 +1,7 @@
 // Works out the version that comes next.
-import ./joined { Joined, after_letters, is_joined, leading_letters }
+part proofs/bumps
+
+import ./joined { Joined, after_letters, all_digits, is_joined, leading_letters }
 import ./versions { Identifier, Natural, StageName, Version }
 
 pub type Step = major | minor | patch | pre | final
@@ -31,7 +33,10 @@ spec fn can_advance(current: [Identifier], stage: StageName?) -> Bool {
 
 spec fn can_advance_joined(word: Str, stage: StageName?) -> Bool {
   if stage is some(name) and name != word and name != leading_letters(word) { return word < name }
-  digits = after_letters(word)
+  can_count_up(after_letters(word))
+}
+
+spec fn can_count_up(digits: [u8]) -> Bool {
   value_of_digits(digits, 10) < Int.max_value() and any digit in digits { digit != '9' }
 }
 
@@ -128,20 +133,38 @@ fn next_prerelease(current: List<Identifier>, stage: StageName?) -> List<Identif
 }
 
 fn next_joined(word: Str, parts: Joined, stage: StageName?) -> List<Identifier> {
+  proved require is_joined(word)
+  proved require parts.letters == leading_letters(word) and parts.digits == after_letters(word)
+  claim if succeeds { result is [first, ..] and word < first.word }
+  claim if succeeds { follows_joined(result, word, stage) }
+  claim succeeds == can_advance_joined(word, stage)
+
   if stage is some(name) and name != word and name != parts.letters {
     if name < word { fail Refusal.earlier_stage }
     if name.bytes.all(c => c.is_letter()) { return [Identifier { word: "{name}1" }] }
     return start_of(name)
   }
 
-  [Identifier { word: parts.letters + next_digits(parts.digits) }]
+  digits = next_digits(parts.digits)
+  proof with_other_digits(word, digits)
+  [Identifier { word: parts.letters + digits }]
 }
 
 // Words sort by their spelling, so a higher number is only later if it has no more digits.
 fn next_digits(digits: Str) -> Text {
+  proved require digits.size > 0 and all_digits(digits)
+  claim succeeds == can_count_up(digits)
+  claim if succeeds { all_digits(result) and result.size == digits.size }
+  claim if succeeds {
+    value_of_digits(result, 10) == value_of_digits(digits, 10) + 1
+  }
+
   number = digits.parse_digits(10) else fail Refusal.huge_number
   if digits.bytes.all(digit => digit == '9') { fail Refusal.all_nines }
-  successor(number).zero_pad(digits.size)
+  next = successor(number)
+  proof next_fits_the_width(digits)
+  proof number_reads_back(next, digits.size)
+  next.zero_pad(digits.size)
 }
 
 fn start_of(stage: StageName) -> List<Identifier> {

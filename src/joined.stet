@@ -11,8 +11,12 @@ pub spec fn leading_letters(word: [u8]) -> [u8] {
 
 pub spec fn after_letters(word: [u8]) -> [u8] { word[leading_letters(word).size..] }
 
+pub spec fn all_digits(text: [u8]) -> Bool {
+  every c in text { '0' <= c <= '9' }
+}
+
 pub spec fn is_joined(word: [u8]) -> Bool {
-  0 < leading_letters(word).size < word.size and every c in after_letters(word) { '0' <= c <= '9' }
+  0 < leading_letters(word).size < word.size and all_digits(after_letters(word))
 }
 
 pub fn split(word: Str) -> Joined? {
