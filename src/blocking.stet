@@ -133,8 +133,6 @@ pub proof fn only_standings_decide(a: [Release], b: [Release], target: Target) {
 
   claim is_blocked(a, target) == is_blocked(b, target)
 
-  prove (latest_version(a, target) is none) == (latest_version(b, target) is none)
-
   if latest_version(a, target) is some(one) and latest_version(b, target) is some(other) {
     prove not one.is_before(other) and not other.is_before(one)
     versions.order_is_total(one, other, other)
