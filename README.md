@@ -64,6 +64,34 @@ Each line of the `-t` file has a name, a template, and any ranks and settings. `
   the version, it's refused. In a history, a prerelease counts as marked `-` for that target, unless
   its line records a stamp.
 
+## Tags like rc3
+A word is *joined* if it's ASCII letters followed by digits, like `rc3` or `beta12`. A prerelease is
+joined if it's just one such word, so `rc3.1` and `rc-3` aren't. `bump pre` keeps that style, and any
+bump that starts a new stage uses a joined `--stage` as it stands.
+
+    $ stamp bump pre 4.2.0-rc3
+    4.2.0-rc4
+    $ stamp bump pre 4.2.0-rc09 --stage rc
+    4.2.0-rc10
+    $ stamp bump pre 4.2.0-beta12 --stage rc
+    4.2.0-rc1
+    $ stamp bump minor 4.1.0 --stage rc1
+    4.2.0-rc1
+
+Semantic Versioning sorts words by their spelling, so `rc10` comes before `rc9`. A bump never goes
+back, so it refuses to add one to a joined number that's all nines. If you may need more than nine,
+start with `--stage rc01`. From `rc9` you can still go to the final release, or to a word that sorts
+later, as with `--stage rc90`.
+
+To every other command, each joined word is a stage of its own. So rank each one in your targets:
+
+    $ cat joined.txt
+    android  {major:0..209}{minor:2d}{patch:2d}{stage:1d}{number:2d}  rc1=1 rc2=2 rc3=3 final=9
+    $ stamp translate 4.2.0-rc3 -t joined.txt
+    android=40200300
+    $ stamp translate 4.2.0-rc4 -t joined.txt
+    stamp: android: the stage rc4 has no rank
+
 ## History
 Each line has one version, in any order. `-` in place of the file reads standard input, so you can
 pipe in `git tag`. A release is taken to have the stamp that today's template gives it, unless its
@@ -116,7 +144,7 @@ or the new. A symbolic link is followed, but another hard link keeps the old his
 
 A refusal, bad input or a failure to save leaves the file as it was, unless the disk fails at the
 last step, once the new file is in place. In that case, or if `record` has saved but can't print, the
-command exits with 2, and its message says that the change was made.
+command exits with 2, and its message says that the change was made. It's never undone.
 
 ## Audits
 Lines whose versions differ at most in build metadata are one release. For each target, those of its
@@ -151,6 +179,8 @@ return, and translating is also proved never to crash or overflow.
   versions tie only if nothing but their build metadata differs.
 - A bump gives the next version for its step, which is always later. It's refused only for `pre` or
   `final` of a final release, an earlier stage, `final` with a stage, or a number that can't grow.
+  That's one that would be 2^63 or more, or a joined one that's all nines.
+- `bump pre` never changes the major, minor or patch.
 
 **Stamps**
 - A version gets a stamp exactly when its values fit their fields, and it's final or is a ranked

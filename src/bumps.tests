@@ -70,6 +70,7 @@ test "a joined number isn't bumped to one that sorts before it" {
   expect versions.parse("4.2.0-{next}").is_before(versions.parse("4.2.0-{current}"))
   expect bumped("4.2.0-{current}", :pre) fails Refusal.all_nines
   expect bumped("4.2.0-rc9", :pre, each("rc", "rc9")) fails Refusal.all_nines
+  expect bumped("4.2.0-rc9", :pre, "rc90") == "4.2.0-rc90"
 }
 
 test "a joined number isn't bumped to 2^63 or more" {

@@ -73,6 +73,18 @@ test "bump keeps a joined prerelease's style" with scenarios {
   })
 }
 
+test "a target ranks each joined word as a stage of its own" with scenarios {
+  template = `{major:0..209}{minor:2d}{patch:2d}{stage:1d}{number:2d}`
+  with_tool(() => {
+    write_file("joined", "android {template} rc1=1 rc2=2 rc3=3 final=9")
+    expect run_command("translate 4.2.0-rc3 -t joined") == printed("android=40200300")
+    expect run_command("translate 4.2.0-rc4 -t joined")
+      == refused(["android: the stage rc4 has no rank"])
+    expect run_command("translate 4.2.0-rc3 -t targets --only android")
+      == refused(["android: the stage rc3 has no rank"])
+  })
+}
+
 test "explain shows how each target stamps a version, or why it can't" with scenarios {
   with_tool(() => {
     expect run_command("explain 4.100.0 -t targets") == printed("""
