@@ -177,9 +177,10 @@ return, and translating is also proved never to crash or overflow.
   leading `v` and the limit of 2^63. It's read and printed as it was written, without the `v`.
 - Versions sort as that standard says. So a prerelease sorts before its final release, and two
   versions tie only if nothing but their build metadata differs.
-- A bump gives the next version for its step, which is always later. It's refused only for `pre` or
-  `final` of a final release, an earlier stage, `final` with a stage, or a number that can't grow.
-  That's one that would be 2^63 or more, or a joined one that's all nines.
+- A bump gives the next version for its step, which always sorts later. Stages sort by their
+  spelling, and not by their ranks, so `rc2` is later than `rc10`, and `dev` is later than `alpha`.
+- A bump is refused only for `pre` or `final` of a final release, `pre` to an earlier stage, `final`
+  with a stage, a number that would be 2^63 or more, or adding one to a joined number that's all nines.
 - `bump pre` never changes the major, minor or patch.
 
 **Stamps**
@@ -193,14 +194,16 @@ return, and translating is also proved never to crash or overflow.
   stands for an `x`.
 
 **Histories**
-- A stamp is approved exactly when every release that shipped to the target has a known, different
-  stamp, on the same side of it as its version is. `approve` passes only if each chosen target
-  skips the given version or approves it against the whole history, and not all of them skip it.
-  Otherwise it prints no stamp.
+- A stamp is approved exactly when every release that shipped to the target is an earlier version
+  with a lower stamp, or a later one with a higher stamp. Each line counts by itself, so one with no
+  known stamp blocks approval even if another line records that release's stamp.
+- `approve` passes only if each chosen target skips the given version or approves it against the
+  whole history, and not all of them skip it. Otherwise it prints no stamp.
 - `record` saves only if that same approval passes against all that the file then holds. What it saves
   starts with those bytes, and it prints only after the save has succeeded.
 - The stamps and `-` marks that `freeze` picks for a release are those that it was taken to have.
-  Recording them changes neither what's approved nor whether an audit passes, and leaves none to add.
+  With the same targets, recording them changes neither what's approved nor whether an audit passes,
+  and leaves none to add.
 - `prereleases=skip` never skips a final release or hides a recorded stamp.
 - No command but `record` and `freeze` writes a file.
 - An empty history is never audited. Nothing is approved against one unless `--first` was given, or
@@ -210,18 +213,22 @@ return, and translating is also proved never to crash or overflow.
   history's order. Each fault is found once, however many lines a release has with that stamp, or
   with none, and under the first one's spelling.
 - An audit finds the next version blocked exactly when it is, by the rule under Audits, and names
-  the highest stamp in its way. `approve` would refuse that version.
+  the highest stamp in its way. `approve` would refuse that version. But `approve` may also refuse the
+  next version after an audit has passed, as when a field is full or the template leaves out the patch.
 - An audit passes exactly when it has none of those faults, and `audit` passes only if each chosen
   target's audit of the whole history did.
 
 The proofs start from targets and histories that have been read, and stop before a report is
-written. The standard is as src/grammar.stet and src/precedence.stet state it, and the tests try
-its own examples of order.
+written. They take the history as true, so they can't tell if it was cut short, or if a stamp that it
+doesn't record came from an older template. Semantic Versioning is as src/grammar.stet and
+src/precedence.stet state it, and the tests try the standard's own examples of order.
 
 The rest is only tested:
 - Reading the targets and the history, including each width, rank and setting, and that a sound
   template is accepted.
 - Reading the command line, and passing its `-t` and `--only` on to the choice of targets.
+- That `explain`, `bump`, `translate`, `decode` and `freeze` hand their input to the proved functions,
+  and that `translate` prints no stamps if a target refuses.
 - That the line which `record` adds reads back as just the approved stamps, and how it ends.
 - That `freeze` writes what it picked in the right place, that it reads back, that every other byte
   stays, and that an audit's whole report stays the same.
