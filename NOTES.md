@@ -1,10 +1,7 @@
 # Notes
 
 ## Open questions
-- **What should `bump pre` give for `rc9`?** Adding one gives `rc10`, which sorts before `rc9`, since
-  Semantic Versioning compares words by their spelling. That would break rule 7 or 8, so the bump is
-  refused, as it is for any joined number that's all nines. `rc09` and `rc19` bump as usual. It could
-  give `rc9.1` instead, which is later but isn't joined.
+None.
 
 ## Rules that must always hold
 1. A prerelease sorts before its final release, both as a version and as a stamp.
@@ -13,7 +10,8 @@
 4. A new stamp is approved only if it keeps its proper order against every release in the history.
 5. An audit lists every collision and every reversed pair, however many, and none that isn't one.
 6. Decoding a stamp gives back the version that it was made from, and none with another stamp.
-7. A bump always gives a later version.
+7. A bump always gives a later version. So `bump pre` refuses to add one to a joined number that's all
+   nines, since `rc10` sorts before `rc9`.
 8. Order is always that of Semantic Versioning 2.0.0, whatever the ranks. So `dev=0 alpha=1` is
    allowed, but 1.0.0-alpha.1 and 1.0.0-dev.1 are then a reversed pair.
 9. Once a release has shipped to a target, neither it nor a rebuild of it is approved there again.
