@@ -8,6 +8,7 @@ import ./samples { Bit, SmallVersion }
 const example_targets: [u8] = embed "../examples/targets.txt"
 const example_history: [u8] = embed "../examples/history.txt"
 const store_target = `store {major:8b}.{minor:8b}.{patch:16b}.0 prereleases=skip`
+const t_target = `t {major:2d}{minor:2d}{patch:2d}`
 
 fn with_tool(scene: fn()) {
   scenarios.run(main, autostart: false, () => {
@@ -284,6 +285,22 @@ test "audit looks to the next minor if the template refuses the next patch" with
         stage       9        9  6 ranks
         number     99        0       99
       """)
+  })
+}
+
+test "audit fails if no later version fits the template" with scenarios {
+  with_tool(() => {
+    write_file("targets", t_target)
+    expect audit_for("t", "2027.1.0+b2 t=20270100\n2028.0.0 t=-\n") == faulted("""
+      t: 1 release, 0 collisions, 0 reversed pairs, 0 refused
+        blocked: no version after 2027.1.0 fits the template
+        field  limit  highest          left  set by
+        major     99     2027  over by 1928  2027.1.0+b2
+        minor     99        1            98  2027.1.0+b2
+        patch     99        0            99
+      """)
+    expect audit_for("t", "99.99.99").exit_code == 1
+    expect audit_for("t", each("99.99.98", "2027.1.0 t=-")).exit_code == 0
   })
 }
 
