@@ -172,6 +172,15 @@ pub fn audit(target: Target, releases: [Release]) -> Audit {
     }
   }
 
+  // Nor does it pass a target that has had a release, and can't stamp any later version.
+  claim every release in releases {
+    if result.is_clean() and release.has_shipped(target) {
+      any later: Version {
+        release.version.is_before(later) and stamps.translate(target, later) succeeds
+      }
+    }
+  }
+
   // Each of a release's stamps, and each reason to refuse it, is listed once, from its first line.
   claim has_first_of_each(result.shipments, shipments_in(releases, target))
   claim result.refused == without_repeats(refused_in(releases, target))
