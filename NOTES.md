@@ -19,9 +19,9 @@ None.
     stamp it had, or that it never shipped there. A prerelease that the target skips never shipped
     there, unless its line records a stamp.
 11. Nothing is approved against an empty history without `--first`, or against any other with it.
-12. An audit never passes a target with a recorded stamp that's above its max, or that blocks its
-    next version. That's the first to have a stamp of the latest release's final release or next
-    patch, its next minor and its next major.
+12. An audit never passes a target on which no later version fits, or with a recorded stamp that's
+    above its max, or that blocks its next version. That's the first to have a stamp of the latest
+    release's final release or next patch, its next minor and its next major.
 13. Repeating a line later in a history never changes an audit's report.
 14. `record` adds a line only if `approve` would pass against the file as it then stands. That line
     reads back as just the approved stamps, and nothing that was there changes.

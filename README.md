@@ -159,10 +159,13 @@ the others, by `audit` and by `approve`.
 An audit fails with a `blocked:` line if a recorded stamp is in the way of the next version. That
 version follows the latest release that isn't marked `-`: it's a prerelease's final release, or else
 the next patch. If the patch can't grow, or the template refuses that version, it's the latest
-release's next minor, or failing that its next major. Only the first that has a stamp counts, and
-there's no such line if none has. Its stamp has to be above every recorded one, apart from those
-that the template gives their own release anyway. The line names the highest, or on a tie the first,
-and adds to no count. Room is measured from the versions alone.
+release's next minor, or failing that its next major. Only the first that has a stamp counts. Its
+stamp has to be above every recorded one, apart from those that the template gives their own release
+anyway. The line names the highest, or on a tie the first.
+
+If none of those versions has a stamp, the audit fails too, with a line such as `blocked: no version
+after 2027.1.0 fits the template`. Neither line adds to a count. Room is measured from the versions
+alone.
 
 An audit lists every bad pair, so its report, time and memory grow with the pairs. At worst that's
 the square of the history: 6,000 releases with one stamp make 18 million lines and take 280 MB of
@@ -212,9 +215,11 @@ return, and translating is also proved never to crash or overflow.
   other pair. It refuses just the shipped releases that have no stamp, or one above the max, in the
   history's order. Each fault is found once, however many lines a release has with that stamp, or
   with none, and under the first one's spelling.
+- An audit never passes a target that has had a release unless some later version fits its template.
+  If it says that no version after the latest release fits, then none does.
 - An audit finds the next version blocked exactly when it is, by the rule under Audits, and names
   the highest stamp in its way. `approve` would refuse that version. But `approve` may also refuse the
-  next version after an audit has passed, as when a field is full or the template leaves out the patch.
+  next version after an audit has passed, as when the template leaves out the patch.
 - An audit passes exactly when it has none of those faults, and `audit` passes only if each chosen
   target's audit of the whole history did.
 

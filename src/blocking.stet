@@ -1,4 +1,4 @@
-// Finds a recorded stamp that would keep the next version from shipping.
+// Finds what would keep the next version from shipping.
 import ./approval
 import ./bumps
 import ./history { Release, Shipment }
@@ -6,42 +6,52 @@ import ./stamps { Stamp }
 import ./targets { Target }
 import ./versions { Version }
 
-// The next version's stamp wouldn't be above the recorded one.
-pub data Blockage { next: Shipment, recorded: Shipment }
+pub type Blockage = nothing_fits(after: Version) | not_above(next: Shipment, recorded: Shipment)
 
 pub spec fn is_blocked(releases: [Release], target: Target) -> Bool {
-  next_shipment(releases, target) is some(next) and any release in releases {
+  latest = latest_version(releases, target) else return false
+  next = next_shipment(latest, target) else return true
+  any release in releases {
     custom_stamp(release, target) is some(stamp) and next.stamp <= stamp
   }
 }
 
 pub fn find(target: Target, releases: [Release]) -> Blockage? {
   claim (result is not none) == is_blocked(releases, target)
-  claim if result is some(found) {
-    found.next == next_shipment(releases, target)
-      and found.recorded == highest_custom(releases, target)
+  claim if result is some(:not_above(next, recorded)) {
+    latest_version(releases, target) is some(latest)
+      and next == next_shipment(latest, target)
+      and recorded == highest_custom(releases, target)
+  }
+
+  claim if result is some(:nothing_fits(after)) {
+    latest_version(releases, target) is some(latest) and after == latest.without_build()
   }
 
   // It's never a false alarm.
-  claim if result is some(found) { approval.approve(target, found.next.version, releases) fails }
+  claim if result is some(:not_above(next, _)) {
+    approval.approve(target, next.version, releases) fails
+  }
 
-  recorded = try highest_custom(releases, target)
-  next = try next_shipment(releases, target)
-  if recorded.stamp < next.stamp { none } else { Blockage { next, recorded } }
-}
-
-// Only the first version that has a stamp counts, even if a later one would be blocked.
-fn next_shipment(releases: [Release], target: Target) -> Shipment? {
-  claim if latest_version(releases, target) is some(latest) {
-    result
-      == (bumped(latest, if latest.prerelease.size == 0 { :patch } else { :final }, target)
-        else bumped(latest, :minor, target)
-        else bumped(latest, :major, target))
-  } else {
-    result is none
+  claim if result is some(:nothing_fits(after)) {
+    every later: Version {
+      if after.is_before(later) { stamps.translate(target, later) fails }
+    }
   }
 
   latest = try latest_version(releases, target)
+  next = next_shipment(latest, target) else return :nothing_fits(latest.without_build())
+  recorded = try highest_custom(releases, target)
+  if recorded.stamp < next.stamp { none } else { :not_above(next, recorded) }
+}
+
+// Only the first version that has a stamp counts, even if a later one would be blocked.
+fn next_shipment(latest: Version, target: Target) -> Shipment? {
+  claim result
+    == (bumped(latest, if latest.prerelease.size == 0 { :patch } else { :final }, target)
+      else bumped(latest, :minor, target)
+      else bumped(latest, :major, target))
+
   bumped(latest, if latest.is_final() { :patch } else { :final }, target)
     else bumped(latest, :minor, target)
     else bumped(latest, :major, target)

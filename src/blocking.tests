@@ -2,8 +2,11 @@ import ./samples { Template, one_digit_each }
 
 fn blockage(past: Str, template: Str = one_digit_each) -> Text? {
   target = samples.target(template)
-  Blockage { next, recorded } = try find(target, history.parse(past, [target]))
-  "{next.version} as {next.stamp}, by {recorded.version} as {recorded.stamp}"
+  match try find(target, history.parse(past, [target])) {
+    :nothing_fits(after) => "nothing after {after}"
+    :not_above(next, recorded) =>
+      "{next.version} as {next.stamp}, by {recorded.version} as {recorded.stamp}"
+  }
 }
 
 test "the next version is blocked unless its stamp is above the recorded one" {
@@ -34,7 +37,7 @@ test "the next minor, and then the next major, stands in for a version that's re
   expect blockage("1.0.10-rc t=99999") == "1.1.0 as 11090, by 1.0.10-rc as 99999"
   expect blockage("1.9.9 t=99999") == "2.0.0 as 20090, by 1.9.9 as 99999"
   expect blockage("1.10.0-rc t=99999") == "2.0.0 as 20090, by 1.10.0-rc as 99999"
-  expect blockage("9.9.9 t=99999") is none
+  expect blockage("9.9.9 t=99999") == "nothing after 9.9.9"
 }
 
 test "they also stand in for a number that can't grow" {
@@ -42,7 +45,13 @@ test "they also stand in for a number that can't grow" {
   expect blockage("1.0.{top}-rc t=5", `{major:1d}`) == "1.0.{top} as 1, by 1.0.{top}-rc as 5"
   expect blockage("1.0.{top} t=5", `{major:1d}`) == "1.1.0 as 1, by 1.0.{top} as 5"
   expect blockage("1.{top}.{top} t=5", `{major:1d}`) == "2.0.0 as 2, by 1.{top}.{top} as 5"
-  expect blockage("{top}.{top}.{top} t=5", "1") is none
+  expect blockage("{top}.{top}.{top} t=5", "1") == "nothing after {top}.{top}.{top}"
+}
+
+test "a target that nothing fits is blocked, whether or not a stamp is recorded" {
+  expect blockage("9.9.9+b\n1.0.0") == "nothing after 9.9.9"
+  expect blockage("10.0.0-rc.1+b") == "nothing after 10.0.0-rc.1"
+  expect blockage(each("9.9.9-rc.1", "9.9.9 t=-\n1.0.0")) is none
 }
 
 test "only the first version that has a stamp decides" {

@@ -237,7 +237,7 @@ pub fn World.faults(self, at: Int) -> List<Text> {
   faults.sorted()
 }
 
-// The line that an audit prints if a recorded stamp is in the way of the next version.
+// The line that an audit prints if nothing more fits, or a recorded stamp is in the way.
 pub fn World.blocked_line(self, at: Int) -> Text? {
   target = @targets[at]
   shipped = @shipped_to(at)
@@ -252,7 +252,8 @@ pub fn World.blocked_line(self, at: Int) -> Text? {
     some((core, try target.pack([core[0], core[1], core[2], target.final_rank(), 0, 7])))
   })
 
-  (next, stamp) = try stamped.first()
+  (next, stamp) = stamped.first()
+    else return "blocked: no version after {latest.written().cut('+').0} fits the template"
 
   var line: Text? = none, highest = List<Int>()
   for past in shipped {

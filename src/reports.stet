@@ -60,9 +60,12 @@ pub fn write_audit<E>(target: Target, audit: Audit, write: fn([u8]) fails E) {
 }
 
 fn describe_blockage(blockage: Blockage) -> Text {
-  Blockage { next, recorded } = blockage
-  "blocked: the next version, {next.version}, would be {next.stamp}, "
-    + "which isn't above {recorded.stamp}, recorded for {recorded.version}"
+  match blockage {
+    :nothing_fits(after) => "blocked: no version after {after} fits the template"
+    :not_above(next, recorded) =>
+      "blocked: the next version, {next.version}, would be {next.stamp}, "
+        + "which isn't above {recorded.stamp}, recorded for {recorded.version}"
+  }
 }
 
 fn describe_conflict(audit: Audit, conflict: Conflict) -> Text {
