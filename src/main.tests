@@ -150,6 +150,34 @@ test "decode prints every stage that shares a rank" with scenarios {
   })
 }
 
+fn decode_in(past: Str, stamp: Str) -> CommandResult {
+  run_command("decode android {stamp} -t targets --history -", input: past)
+}
+
+test "with a history, decode names the releases that shipped with the stamp" with scenarios {
+  with_tool(() => {
+    expect run_command("decode android 390 -t targets") == printed("0.0.0-rc.90")
+    expect run_command("decode android 390 -t targets --history history") == printed("3.9.0")
+    expect decode_in("3.9.0 android=0390\n4.0.0\n", each("390", "00390")) == printed("3.9.0")
+
+    past = "4.1.0-rc+a android=-\nv4.1.0-rc.0+b\n4.0.0 android=40100300\n"
+      + "4.1.0-rc.0\n4.1.0-rc.1\n4.1.0-rc+c\n"
+    expect decode_in(past, "40100300") == printed("4.1.0-rc.0+b\n4.0.0\n4.1.0-rc+c")
+    expect decode_in("4.0.0\n4.1.0 android=40101950\n", "40100900")
+      == refused(["android: no release in the history shipped as 40100900"])
+  })
+}
+
+test "decode stops at a history that's missing, empty or damaged" with scenarios {
+  with_tool(() => {
+    expect run_command("decode android 390 -t targets --history gone")
+      == unusable(`"gone": no such file or folder`)
+    expect decode_in("# no tags\n", "390") == unusable("the history has no releases")
+    expect decode_in("3.9.0 android=390\nnightly", "390")
+      == unusable("-:2: 'nightly' isn't a version: it has to start with three numbers, as in 4.2.0")
+  })
+}
+
 test "approve prints the stamps only if every target's keeps its order" with scenarios {
   with_tool(() => {
     expect run_command("approve 4.2.0-rc.3 history -t targets")
