@@ -67,7 +67,8 @@ data ApproveOptions {
 }
 
 data DecodeOptions {
-  targets: cli.File,  // the file of templates
+  targets: cli.File,         // the file of templates
+  history: cli.FileOrDash?,  // print just the releases in it that shipped with the stamp
 }
 
 data BumpOptions {
@@ -78,7 +79,7 @@ Command is cli.Cli
 ExplainOptions is cli.Cli { targets as "-t --targets FILE" }
 TargetOptions is cli.Cli { targets as "-t --targets FILE", only as "--only NAME" }
 ApproveOptions is cli.Cli { targets as "-t --targets FILE", only as "--only NAME" }
-DecodeOptions is cli.Cli { targets as "-t --targets FILE" }
+DecodeOptions is cli.Cli { targets as "-t --targets FILE", history as "--history FILE" }
 BumpOptions is cli.Cli { stage as "--stage NAME" }
 
 table Outcome | exit_code: u8 {

@@ -701,6 +701,27 @@ test "freezing agrees with the model, and changes no answer" (
   })
 }
 
+test "decode names every release that shipped with a stamp, and no other" (
+  world: World,
+  other: SmallVersion,
+  at: Bit,
+) with scenarios {
+  // These are the stamps that shipped, and those that the template gives, shipped or not.
+  listed = world.lines.map(line => line.version) + [other]
+  asked = world.shipped_to(at).filter_map(past => past.stamp)
+    + listed.filter_map(version => world.targets[at].stamp(version))
+  in_world(world, () => {
+    for stamp in Set.of(asked) {
+      decoded =
+        run_command("decode {target_names[at]} {dotted(stamp)} -t targets --history history")
+      expected = world.shipped_as(at, stamp)
+      exit_code = if world.lines.is_empty() { 2 } else if expected.is_empty() { 1 } else { 0 }
+      expect (decoded.exit_code, decoded.stdout.lines().map(line => "{line}"))
+        == (exit_code, expected)
+    }
+  })
+}
+
 test "audit agrees with the model" (world: World) with scenarios {
   in_world(world, () => {
     audited = run_command("audit history -t targets")

@@ -188,6 +188,11 @@ pub fn World.approved_stamp(self, at: Int, version: SmallVersion) -> List<Int>? 
   stamp
 }
 
+// Each release that shipped with the stamp, as the first such line spells it.
+pub fn World.shipped_as(self, at: Int, stamp: List<Int>) -> List<Text> {
+  @reported(at).filter(past => past.stamp == stamp).map(past => past.version.written())
+}
+
 pub fn World.release_count(self, at: Int) -> Int {
   Set.of(@shipped_to(at).map(past => past.version.position())).size
 }
