@@ -9,7 +9,8 @@ None.
 3. A value that's too large for its field is refused. It's never cut short or carried into the next.
 4. A new stamp is approved only if it keeps its proper order against every release in the history.
 5. An audit lists every collision and every reversed pair, however many, and none that isn't one.
-6. Decoding a stamp gives back the version that it was made from, and none with another stamp.
+6. Decoding a stamp gives back the version that today's template makes it from, and none with another
+   stamp. With a history, it names every release that shipped with the stamp, and no other.
 7. A bump always gives a later version. So `bump pre` refuses to add one to a joined number that's all
    nines, since `rc10` sorts before `rc9`.
 8. Order is always that of Semantic Versioning 2.0.0, whatever the ranks. So `dev=0 alpha=1` is

@@ -31,7 +31,7 @@ Build it with `stet release -o out/stamp`, and put out/ on your PATH.
 | `explain VERSION` | The version's parts, and with `-t`, how each target stamps it |
 | `bump STEP VERSION` | The next `major`, `minor`, `patch`, `pre` or `final`. `--stage NAME` makes it a prerelease in that stage |
 | `translate VERSION` | Each target's stamp |
-| `decode TARGET STAMP` | Every version with that stamp, with `x` for a number that the template leaves out |
+| `decode TARGET STAMP` | Every version with that stamp, with `x` for a number that the template leaves out. With `--history FILE`, just the releases that shipped with it |
 | `approve VERSION HISTORY` | Each target's stamp, if it's new and keeps its order against every release |
 | `record VERSION HISTORY` | The same as `approve`, once it has added the stamps to the history |
 | `freeze HISTORY` | Nothing. It adds today's stamps to the lines that lack them. With `-`, it prints the frozen history |
@@ -136,6 +136,19 @@ template, and audit to see whether the next version can still ship.
 
 The target has to keep its name and its count of dotted numbers, or its recorded stamps can't be read.
 
+### Trace a stamp
+Plain `decode` knows only today's template, so it can name the wrong version for a stamp that was made
+by hand or by an older template. To trace a crash report, give it the history, or `-` to pipe one in.
+
+    $ stamp decode android 390 -t targets.txt
+    0.0.0-rc.90
+    $ stamp decode android 390 -t targets.txt --history history.txt
+    3.9.0
+
+It prints the releases that shipped to the target with that stamp, whether it's recorded or comes from
+today's template. Each comes once, in the order and spelling of its first such line, and rebuilds are
+one release. If there's none, it exits with 1.
+
 ### If something goes wrong
 `record` and `freeze` only add to a history, and keep every byte that it had. Runs on one file take
 turns, so of two that record the same release, just one succeeds. An editor doesn't wait its turn.
@@ -207,10 +220,11 @@ return, and translating is also proved never to crash or overflow.
 - The stamps and `-` marks that `freeze` picks for a release are those that it was taken to have.
   With the same targets, recording them changes neither what's approved nor whether an audit passes,
   and leaves none to add.
+- Decoding with a history finds every release that shipped with the stamp, each once, and no other.
 - `prereleases=skip` never skips a final release or hides a recorded stamp.
 - No command but `record` and `freeze` writes a file.
-- An empty history is never audited. Nothing is approved against one unless `--first` was given, or
-  against any other if it was.
+- An empty history is never audited or searched for a stamp. Nothing is approved against one unless
+  `--first` was given, or against any other if it was.
 - An audit finds every pair of stamps that tie or are reversed against their releases' order, and no
   other pair. It refuses just the shipped releases that have no stamp, or one above the max, in the
   history's order. Each fault is found once, however many lines a release has with that stamp, or
@@ -239,12 +253,13 @@ The rest is only tested:
   stays, and that an audit's whole report stays the same.
 - Taking turns, and what a crash or a failing disk leaves. These are simulated at each file
   operation, and test/turns.sh races real processes.
-- Reading a stamp, and spelling stamps and decoded versions.
+- Reading a stamp, and spelling stamps and decoded versions. With a history, the order of those
+  versions, and which rebuild stands for its release.
 - Telling collisions from reversed pairs, the reason that's given for a refusal, and measuring room.
 - Counting releases, and that a repeated line leaves the whole report as it was.
 - Which release a `blocked:` line names, if several have the highest stamp.
 - The text that's printed, including that it has the approved stamps, and the exit codes.
 
-`translate`, `approve`, `record`, `freeze` and `audit` are also compared with a plain model,
-src/model.tests, on generated templates and histories. test/large.sh and test/growth.sh run histories
-of up to a million lines.
+`translate`, `approve`, `record`, `freeze`, `audit` and `decode --history` are also compared with a
+plain model, src/model.tests, on generated templates and histories. test/large.sh and test/growth.sh
+run histories of up to a million lines.

@@ -1,7 +1,8 @@
-// Turns a stamp back into the versions that it can stand for.
+// Turns a stamp back into the versions that it can stand for, or the releases that shipped with it.
 part proofs/decoding
 
 import ./fields { Field, Source, Values }
+import ./history { Release, Standing }
 import ./stamps { Stamp }
 import ./targets { Target }
 import ./versions { Natural, StageName, Version }
@@ -148,4 +149,46 @@ fn read_fields(target: Target, stamp: Stamp) -> Map<Source, Natural>? {
   }
 
   values
+}
+
+spec fn are_one_release(a: Version, b: Version) -> Bool {
+  not a.is_before(b) and not b.is_before(a)
+}
+
+// Each release comes in the order and spelling of its first line that has the stamp.
+pub fn shipped_with(target: Target, stamp: Stamp, releases: [Release]) -> List<Version> {
+  // Every release that shipped with the stamp is named, and no other.
+  claim every release in releases {
+    if release.standing(target) == :shipped(stamp) {
+      any named in result { are_one_release(named, release.version) }
+    }
+  }
+
+  claim every named in result {
+    any release in releases {
+      release.version == named and release.standing(target) == :shipped(stamp)
+    }
+  }
+
+  // None is named twice.
+  claim every j in 0..result.size {
+    every i in 0..j { not are_one_release(result[i], result[j]) }
+  }
+
+  wanted = Standing.shipped(stamp)
+  var found = List<Version>(), seen = Set<Version>()
+  for at, release in releases {
+    invariant every earlier in releases[..at] {
+      if earlier.standing(target) == wanted { seen.has(earlier.version.without_build()) }
+    }
+
+    invariant every key: Version {
+      seen.has(key) == any named in found { named.without_build() == key }
+    }
+
+    if release.standing(target) != wanted { continue }
+    if seen.add(release.version.without_build()) { found.push(release.version) }
+  }
+
+  found
 }

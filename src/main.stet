@@ -25,9 +25,10 @@ claim never uses Stdout except [io.write_stdout, cli.read, cli.report]
 claim never uses files except [files.read, io.update]
 claim never uses io.update except [record, freeze]
 
-// An empty history is what a failed command in a pipe leaves. So it's never audited, and it's used
-// for an approval exactly when the command line has --first.
+// An empty history is what a failed command in a pipe leaves. So it's never audited or searched for
+// a stamp, and it's used for an approval exactly when the command line has --first.
 claim before audits.audit(_, past) { not past.is_empty() }
+claim before decoding.shipped_with(_, _, past) { not past.is_empty() }
 
 claim before approval.approve(_, _, past) {
   any cli.read<Command> returned command {
@@ -204,14 +205,27 @@ fn translate(text: Str, options: TargetOptions) -> Outcome {
 }
 
 fn decode(name: Str, text: Str, options: DecodeOptions) -> Outcome {
-  target = find_target(read_targets(options.targets), name)
-  found = decoding.decode(target, stamps.parse(target, text))
+  known = read_targets(options.targets)
+  target = find_target(known, name)
+  stamp = stamps.parse(target, text)
+  file = options.history else return print_decoded(
+    decoding.decode(target, stamp),
+    "{name}: no version has the stamp {text}",
+  )
+
+  releases = read_history(file, known)
+  check_not_empty(releases)
+  shipped = decoding.shipped_with(target, stamp, releases)
+  print_decoded(shipped, "{name}: no release in the history shipped as {text}")
+}
+
+fn print_decoded<T: Shown>(found: [T], if_none: Str) -> Outcome {
   if found.is_empty() {
-    complain("{name}: no version has the stamp {text}")
+    complain(if_none)
     return :refused
   }
 
-  for version in found { io.write_stdout("{version}\n") }
+  io.write_stdout(found.map(version => "{version}\n").join(""))
   :done
 }
 

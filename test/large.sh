@@ -38,6 +38,11 @@ awk 'BEGIN { for (n = 0; n < 400000; n++) print "1.0." n "-rc" }' > history
 timeout 20 "$PROGRAM" audit history -t targets > out || test $? = 1
 test "$(head -n 1 out)" = 'store: 400,000 releases, 0 collisions, 0 reversed pairs, 400,000 refused'
 
+# Nor are the releases that share a stamp, when it's decoded.
+awk 'BEGIN { for (n = 0; n < 1000000; n++) print "1.0." n % 500000 "+" n }' > history
+timeout 20 "$PROGRAM" decode store 100 -t targets --history history > out
+head -n 500000 history | cmp - out
+
 # A million lines are frozen in seconds, and a release can then be recorded after them.
 echo 'store {major:3d}{minor:2d}{patch:2d}' > targets
 awk 'BEGIN { for (n = 0; n < 1000000; n++) print int(n / 10000) "." int(n / 100) % 100 "." n % 100 }' \

@@ -36,7 +36,7 @@ expect_text err "10001 isn't above 20000"
 expect_lost_output() {
   for arguments in 'explain 1.0.0' 'bump major 1.0.0' 'translate 1.0.0 -t targets' \
     'decode store 1 -t targets' 'approve 3.0.0 history -t targets' 'audit history -t targets' \
-    'freeze - -t targets' '--help' 'audit --help'; do
+    'decode store 20000 -t targets --history -' 'freeze - -t targets' '--help' 'audit --help'; do
     expect_exit 2 sh -c '"$PROGRAM" $1 < history >&4' sh "$arguments"
     expect_text err 'standard output'
   done
