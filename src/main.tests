@@ -9,6 +9,7 @@ const example_targets: [u8] = embed "../examples/targets.txt"
 const example_history: [u8] = embed "../examples/history.txt"
 const store_target = `store {major:8b}.{minor:8b}.{patch:16b}.0 prereleases=skip`
 const t_target = `t {major:2d}{minor:2d}{patch:2d}`
+const ios_target = `ios {major:2d}.{minor:2d}.{patch:2d}`
 
 fn with_tool(scene: fn()) {
   scenarios.run(main, autostart: false, () => {
@@ -550,6 +551,36 @@ test "freeze leaves alone a history that it can't use" with scenarios {
       write_file("past", past)
       expect run_command("freeze past -t three") == unusable(message) and read_file("past") == past
     }
+  })
+}
+
+test "an old release can be recorded on a new target, once it's marked unshipped" with scenarios {
+  with_tool(() => {
+    write_file("targets", t_target)
+    expect run_command("record 1.0.0 past -t targets --first") == printed("t=10000")
+    expect run_command("record 1.1.0 past -t targets") == printed("t=10100")
+
+    write_file("targets", "{t_target}\n{ios_target}")
+    expect run_command("freeze past -t targets --only ios --unshipped") == CommandResult {}
+    expect run_command("record 1.1.0 past -t targets --only ios") == printed("1.1.0")
+    expect run_command("freeze past -t targets") == CommandResult {}
+    expect read_file("past") == "1.0.0 t=10000 ios=-\n1.1.0 t=10100 ios=-\n1.1.0 t=- ios=1.1.0\n"
+  })
+}
+
+test "--unshipped marks each entry that doesn't mention the target, even one that it would refuse"
+    with scenarios {
+  past = "v1.0.0  # first\r\n1.0.100 t=10099\n1.1.0 t=10100\n1.2.0 ios=1.2.0"
+  marked = "v1.0.0 ios=-  # first\r\n1.0.100 t=10099 ios=-\n1.1.0 t=10100 ios=-\n1.2.0 ios=1.2.0"
+  with_tool(() => {
+    write_file("targets", "{t_target}\n{ios_target}")
+    expect run_command("freeze - -t targets --only ios --unshipped", input: past)
+      == CommandResult { stdout: marked }
+
+    write_file("past", past)
+    expect run_command("freeze {each("past", "-")} -t targets --unshipped", input: past)
+      == unusable("--unshipped needs --only, to name the target (see --help)")
+    expect read_file("past") == past
   })
 }
 
