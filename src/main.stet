@@ -48,7 +48,7 @@ type Command =
   // approve a new version, and add its stamps to the history
   | record(version: Text, history: cli.FileOrDash, ApproveOptions)
   // add today's stamps to each line of a history that lacks them
-  | freeze(history: cli.FileOrDash, TargetOptions)
+  | freeze(history: cli.FileOrDash, FreezeOptions)
   // report a history's collisions and reversed pairs, and the room left in each field
   | audit(history: cli.FileOrDash, TargetOptions)
 
@@ -67,6 +67,12 @@ data ApproveOptions {
   first: Bool,        // this is the first release, so the history has to be empty
 }
 
+data FreezeOptions {
+  targets: cli.File,  // the file of templates
+  only: Text?,        // use just this target
+  unshipped: Bool,    // mark those lines as never shipped to that target, instead
+} where only is not none or not unshipped, "--unshipped needs --only, to name the target"
+
 data DecodeOptions {
   targets: cli.File,         // the file of templates
   history: cli.FileOrDash?,  // print just the releases in it that shipped with the stamp
@@ -80,6 +86,7 @@ Command is cli.Cli
 ExplainOptions is cli.Cli { targets as "-t --targets FILE" }
 TargetOptions is cli.Cli { targets as "-t --targets FILE", only as "--only NAME" }
 ApproveOptions is cli.Cli { targets as "-t --targets FILE", only as "--only NAME" }
+FreezeOptions is cli.Cli { targets as "-t --targets FILE", only as "--only NAME" }
 DecodeOptions is cli.Cli { targets as "-t --targets FILE", history as "--history FILE" }
 BumpOptions is cli.Cli { stage as "--stage NAME" }
 
@@ -315,7 +322,7 @@ fn record(text: Str, file: cli.FileOrDash, options: ApproveOptions) -> Outcome {
   :done
 }
 
-fn freeze(file: cli.FileOrDash, options: TargetOptions) -> Outcome {
+fn freeze(file: cli.FileOrDash, options: FreezeOptions) -> Outcome {
   known = read_targets(options.targets)
   chosen = choose(known, options.only)
   path = file.path() else {

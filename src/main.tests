@@ -732,6 +732,25 @@ test "freezing agrees with the model, and changes no answer" (
   })
 }
 
+test "after --unshipped, a target has had just the releases that are recorded for it" (
+  world: World,
+  new: SmallVersion,
+  at: Bit,
+) with scenarios {
+  in_world(world, () => {
+    for _ in 0..2 {
+      marked = run_command("freeze history -t targets --only {target_names[at]} --unshipped")
+      expect (marked.exit_code, marked.stdout) == (if world.lines.is_empty() { 2 } else { 0 }, "")
+      expect read_file("history") == world.unshipped_file(at)
+    }
+
+    skips = world.targets.map(target => target.skips(new))
+    approved = [0, 1].map(asked => world.with_unshipped(at).approved_stamp(asked, new))
+    flag = if world.lines.is_empty() { " --first" } else { "" }
+    expect_stamps("approve {new.written()} history{flag}", approved, skips)
+  })
+}
+
 test "decode names every release that shipped with a stamp, and no other" (
   world: World,
   other: SmallVersion,

@@ -164,6 +164,27 @@ pub fn World.frozen_file(self, only: Bit?) -> Text? {
   text
 }
 
+// The history once each entry that doesn't mention the target has been marked as unshipped.
+pub fn World.unshipped_file(self, at: Int) -> Text {
+  var text = ""
+  for index, written in @history_file().lines() {
+    is_mentioned = @lines[index].records[at] != :nothing
+    text += if is_mentioned { "{written}\n" } else { "{written} {target_names[at]}=-\n" }
+  }
+
+  text
+}
+
+// The same world, in which the target has had only the releases that have a stamp recorded for it.
+pub fn World.with_unshipped(self, at: Int) -> World {
+  var marked = @lines
+  for edit line in marked {
+    if line.records[at] == :nothing { line.records[at] = :skipped }
+  }
+
+  World { targets: @targets, lines: marked }
+}
+
 pub fn World.shipped_to(self, at: Int) -> List<Shipped> {
   @lines.filter_map(line => match line.records[at] {
     :nothing if @targets[at].skips(line.version) => none
