@@ -26,7 +26,7 @@ None.
 13. Repeating a line later in a history never changes an audit's report.
 14. `record` adds a line only if `approve` would pass against the file as it then stands. That line
     reads back as just the approved stamps, and nothing that was there changes.
-15. With the same targets, freezing changes no answer of `approve` or `audit`, and freezing again
+15. With the same targets, freezing changes no answer, unless it's given `--unshipped`. Freezing again
     changes nothing. It only adds to entries, and every other byte stays.
 16. `prereleases=skip` never skips a final release or hides a recorded stamp.
 17. Only `record` and `freeze` write a file. A refusal, bad input or a failure to save leaves it as it

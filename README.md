@@ -34,7 +34,7 @@ Build it with `stet release -o out/stamp`, and put out/ on your PATH.
 | `decode TARGET STAMP` | Every version with that stamp, with `x` for a number that the template leaves out. With `--history FILE`, just the releases that shipped with it |
 | `approve VERSION HISTORY` | Each target's stamp, if it's new and keeps its order against every release |
 | `record VERSION HISTORY` | The same as `approve`, once it has added the stamps to the history |
-| `freeze HISTORY` | Nothing. It adds today's stamps to the lines that lack them. With `-`, it prints the frozen history |
+| `freeze HISTORY` | Nothing. It adds today's stamps to the lines that lack them, or `NAME=-` with `--only NAME --unshipped`. With `-`, it prints the frozen history |
 | `audit HISTORY` | Collisions, reversed pairs, refused releases, a blocked next version, and each field's room. The stage's room is the unused ranks below final |
 
 `translate`, `approve` and `record` print no stamps if any target refuses. With `--only NAME` they
@@ -136,6 +136,23 @@ template, and audit to see whether the next version can still ship.
 
 The target has to keep its name and its count of dotted numbers, or its recorded stamps can't be read.
 
+### Add a target
+A release is taken to have shipped to every target that its line doesn't mention, even one that was
+added later. So right after you add a target, say that the old releases never shipped there. Any of
+them can then be recorded for it.
+
+    $ echo 'ios  {major:2d}.{minor:2d}.{patch:2d}  prereleases=skip' >> targets.txt
+    $ stamp freeze releases.txt -t targets.txt --only ios --unshipped
+    $ stamp record 4.2.0 releases.txt -t targets.txt --only ios
+    4.2.0
+    $ tail -n 2 releases.txt
+    4.2.0 windows=- android=40200900 ios=-
+    4.2.0 windows=- android=- ios=4.2.0
+
+`--unshipped` needs `--only`. It adds `ios=-` to each entry that doesn't mention `ios`, even one that
+the template would refuse. This is the only freeze that can change an answer, so don't use it on a
+target that has had those releases.
+
 ### Trace a stamp
 Plain `decode` knows only today's template, so it can name the wrong version for a stamp that was made
 by hand or by an older template. To trace a crash report, give it the history, or `-` to pipe one in.
@@ -217,9 +234,11 @@ return, and translating is also proved never to crash or overflow.
   whole history, and not all of them skip it. Otherwise it prints no stamp.
 - `record` saves only if that same approval passes against all that the file then holds. What it saves
   starts with those bytes, and it prints only after the save has succeeded.
-- The stamps and `-` marks that `freeze` picks for a release are those that it was taken to have.
-  With the same targets, recording them changes neither what's approved nor whether an audit passes,
-  and leaves none to add.
+- Without `--unshipped`, the stamps and `-` marks that `freeze` picks for a release are those that it
+  was taken to have. With the same targets, recording them changes neither what's approved nor whether
+  an audit passes, and leaves none to add.
+- With the marks that `--unshipped` picks, each line that didn't mention the target is taken never to
+  have shipped there. They affect no recorded stamp, and no other target.
 - Decoding with a history finds every release that shipped with the stamp, each once, and no other.
 - `prereleases=skip` never skips a final release or hides a recorded stamp.
 - No command but `record` and `freeze` writes a file.

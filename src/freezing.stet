@@ -1,5 +1,5 @@
 // Writes into a history the stamps that its releases are taken to have, so that a later change of
-// template can't alter them.
+// template can't alter them, or else that they never shipped to a target.
 import ./approval
 import ./audits
 import ./blocking
@@ -8,13 +8,26 @@ import ./marks { Mark, Refused }
 import ./targets { Target }
 import ./versions { Version }
 
-// `releases` have to be the ones that were read from `file`.
 pub fn freeze(file: [u8], releases: [Release], chosen: [Target]) -> List<u8> {
+  with_marks(file, releases, release => missing_marks(release, chosen))
+}
+
+// The template isn't asked, so no release is refused.
+pub fn mark_unshipped(file: [u8], releases: [Release], chosen: [Target]) -> List<u8> {
+  with_marks(file, releases, release => unshipped_marks(release, chosen))
+}
+
+// `releases` have to be the ones that were read from `file`.
+fn with_marks<E>(
+  file: [u8],
+  releases: [Release],
+  marks_for: fn(Release) -> List<Mark> fails E,
+) -> List<u8> {
   var frozen = List<u8>(), copied = 0
   for release in releases {
     frozen.extend(file[copied..release.end])
     copied = release.end
-    for mark in missing_marks(release, chosen) { frozen.extend(" {mark}") }
+    for mark in marks_for(release) { frozen.extend(" {mark}") }
   }
 
   frozen.extend(file[copied..])
@@ -58,6 +71,12 @@ fn mark_for(release: Release, target: Target) -> Mark {
   }
 }
 
+fn unshipped_marks(release: Release, chosen: [Target]) -> List<Mark> {
+  chosen
+    .filter(target => not release.recorded.has(target.name))
+    .map(target => Mark { name: target.name, stamp: none })
+}
+
 spec fn standing_of(mark: Mark) -> Standing {
   if mark.stamp is some(stamp) { :shipped(stamp) } else { :not_shipped }
 }
@@ -92,6 +111,22 @@ pub proof fn freezing_keeps_every_standing(
 pub proof fn freezing_again_adds_nothing(release: Release, frozen: Release, chosen: [Target]) {
   claim if missing_marks(release, chosen) returns added and has_gained(frozen, release, added) {
     missing_marks(frozen, chosen) returns again and again.size == 0
+  }
+}
+
+// No recorded stamp is lost, and no other target is affected.
+pub proof fn marking_unshipped_changes_only_what_was_assumed(
+  release: Release,
+  marked: Release,
+  chosen: Target,
+  target: Target,
+) {
+  claim if has_gained(marked, release, unshipped_marks(release, [chosen])) {
+    if target.name == chosen.name and not release.recorded.has(target.name) {
+      marked.standing(target) == :not_shipped
+    } else {
+      marked.standing(target) == release.standing(target)
+    }
   }
 }
 

@@ -36,6 +36,11 @@ claim before approval.approve(_, _, past) {
   }
 }
 
+// Any other freeze leaves every answer as it was.
+claim before freezing.mark_unshipped(_, _, _) {
+  any cli.read<Command> returned command { command is :freeze(_, options) and options.unshipped }
+}
+
 // Translates release versions into the stamps that installers and stores accept.
 type Command =
   | explain(version: Text, ExplainOptions)  // show a version's parts
@@ -70,7 +75,7 @@ data ApproveOptions {
 data FreezeOptions {
   targets: cli.File,  // the file of templates
   only: Text?,        // use just this target
-  unshipped: Bool,    // mark those lines as never shipped to that target, instead
+  unshipped: Bool,    // add NAME=- instead, as for a new target that they never shipped to
 } where only is not none or not unshipped, "--unshipped needs --only, to name the target"
 
 data DecodeOptions {
@@ -326,7 +331,13 @@ fn freeze(file: cli.FileOrDash, options: FreezeOptions) -> Outcome {
   known = read_targets(options.targets)
   chosen = choose(known, options.only)
   path = file.path() else {
-    frozen = frozen_history(file, io.read_stdin(), known, chosen) catch Refused(refused) {
+    frozen = frozen_history(
+      file,
+      io.read_stdin(),
+      known,
+      chosen,
+      options.unshipped,
+    ) catch Refused(refused) {
       return refuse(refused)
     }
 
@@ -337,7 +348,7 @@ fn freeze(file: cli.FileOrDash, options: FreezeOptions) -> Outcome {
   var written: List<u8>? = none
   io.update(path, found => {
     contents = found else fail io.error(path, :missing)
-    frozen = frozen_history(file, contents, known, chosen)
+    frozen = frozen_history(file, contents, known, chosen, options.unshipped)
     written = if frozen == contents { none } else { frozen }
     frozen
   }) catch e {
@@ -356,9 +367,11 @@ fn frozen_history(
   contents: [u8],
   known: [Target],
   chosen: [Target],
+  is_unshipped: Bool,
 ) -> List<u8> {
   releases = parse_history(file, contents, known)
   check_not_empty(releases)
+  if is_unshipped { return freezing.mark_unshipped(contents, releases, chosen) }
   freezing.freeze(contents, releases, chosen)
 }
 

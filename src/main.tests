@@ -592,6 +592,7 @@ table Writer | command: Str {
   first      | "record 1.0.0 new -t three --first"
   freeze_all | "freeze history -t three"
   freeze_one | "freeze history -t three --only store"
+  unshipped  | "freeze history -t three --only store --unshipped"
 }
 
 test "two commands at once act as if one ran after the other" (first: Writer, second: Writer)

@@ -53,3 +53,8 @@ timeout 20 "$PROGRAM" freeze history -t targets
 cmp history out
 test "$(timeout 20 "$PROGRAM" record 100.0.0 history -t targets)" = store=1000000
 cmp history expected
+
+# They're marked as unshipped for a new target just as quickly.
+echo 'ios {major:3d}.{minor:2d}' >> targets
+timeout 20 "$PROGRAM" freeze history -t targets --only ios --unshipped
+sed 's/$/ ios=-/' expected | cmp - history
