@@ -1,6 +1,7 @@
 // These tests run the real main on a simulated machine.
 import server/scenarios {
-  CommandResult, check_all_or_nothing, check_concurrent, read_file, run_command, write_file,
+  CommandResult, check_all_or_nothing, check_concurrent, read_file, read_file_bytes, run_command,
+  write_file,
 }
 import ./model { World, dotted, target_names }
 import ./samples { Bit, SmallVersion }
@@ -492,6 +493,36 @@ test "record creates a history only with --first, and only on approval" with sce
     expect run_command("record 1.0.0 new -t three --first")
       == printed("windows=1.0.0.9000\nandroid=10000900\nstore=1.0.0.0")
     expect read_file("new") == "1.0.0 windows=1.0.0.9000 android=10000900 store=1.0.0.0\n"
+  })
+}
+
+// This is "1.0.0 # БЕЗ БАГОВ…" in Windows-1251. Its last two bytes are also U+0085 in UTF-8.
+const cyrillic_line: List<u8> =
+  concat(["1.0.0 # ", [0xc1, 0xc5, 0xc7, ' ', 0xc1, 0xc0, 0xc3, 0xce, 0xc2, 0x85]])
+
+test "record doesn't write into a comment that ends with the bytes of U+0085" with scenarios {
+  with_tool(() => {
+    write_file("targets", t_target)
+    write_file("past", cyrillic_line)
+    expect run_command("record 1.1.0 past -t targets") == printed("t=10100")
+    expect read_file_bytes("past") == concat([cyrillic_line, "\n1.1.0 t=10100\n"])
+  })
+}
+
+test "a bad line that may be the rest of a comment says to save the file as UTF-8" with scenarios {
+  with_tool(() => {
+    write_file("past", each(concat([cyrillic_line, " ok"]), concat(["1.0.0 # done\u{85} ok\n"])))
+    command = each(
+      "approve 1.1.0 past",
+      "record 1.1.0 past",
+      "freeze past",
+      "audit past",
+      "decode android 1 --history past",
+    )
+    expect run_command("{command} -t targets") == unusable(
+      "past:2: 'ok' isn't a version: it has to start with three numbers, as in 4.2.0 "
+        + "(this line follows U+0085, so if it's part of a comment, save the file as UTF-8)"
+    )
   })
 }
 
