@@ -14,3 +14,26 @@ test "a line that can't be read is never passed over" {
     ..,
   }
 }
+
+table LineEnd         | text: Str  | hint: Str {
+  lf                  | "\n"       | ""
+  cr_lf               | "\r\n"     | ""
+  cr                  | "\r"       | ""
+  next_line           | "\u{85}"   | "U+0085"
+  line_separator      | "\u{2028}" | "U+2028"
+  paragraph_separator | "\u{2029}" | "U+2029"
+}
+
+test "a bad line's message names the line end before it, just if that could be part of a comment" {
+  (earlier, last) = (each(LineEnd.all), each(LineEnd.all))
+  bad = each("ok", "1.0.0 t=x", "1.0.0 typo=7", "1.0.0 t")
+  file = "0.9.0{earlier.text}# note{last.text}{bad}{earlier.text}"
+  _ = parse(file, [samples.target(one_digit_each)]) catch e {
+    expect e.line_number == 3 and e.message.contains(last.hint)
+    expect e.message.count("U+") == if last.hint == "" { 0 } else { 1 }
+    expect e.message.contains("save the file as UTF-8") == (last.hint != "")
+    return
+  }
+
+  panic("expected a bad line")
+}

@@ -63,3 +63,31 @@ test "a new line ends in LF if the file has no line end" {
   expect with_line("\u{feff}", "new").utf8() == "\u{feff}new\n"
   expect with_line(['#', 0x85], "new") == concat([['#', 0x85], "\nnew\n"])
 }
+
+fn first_words(file: [u8]) -> List<Text> {
+  var words = List<Text>()
+  each_entry(file, entry => words.push(entry.first))
+  words
+}
+
+// Converts a file to UTF-8 from an encoding in which every byte above ASCII is a letter.
+fn converted(file: [u8]) -> List<u8> {
+  file.flat_map(byte => if byte < 0x80 { [byte] } else { concat(["ж"]) })
+}
+
+type Piece = comment_mark | space | end(LineEnd) | byte(u8)
+
+test "a new line is an entry of its own, whichever encoding the file turns out to be in" (
+  pieces: List<Piece>,
+) {
+  file = pieces.flat_map(piece => match piece {
+    :comment_mark => concat(["#"])
+    :space => concat([" "])
+    :end(end) => concat([end.text])
+    :byte(byte) => [byte]
+  })
+
+  extended = with_line(file, "new")
+  expect first_words(extended) == first_words(file) + ["new"]
+  expect first_words(converted(extended)) == first_words(converted(file)) + ["new"]
+}
