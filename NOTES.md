@@ -25,7 +25,8 @@ None.
     release's final release or next patch, its next minor and its next major.
 13. Repeating a line later in a history never changes an audit's report.
 14. `record` adds a line only if `approve` would pass against the file as it then stands. That line
-    reads back as just the approved stamps, and nothing that was there changes.
+    reads back as just the approved stamps, even once the file is converted to UTF-8, and nothing that
+    was there changes.
 15. With the same targets, freezing changes no answer, unless it's given `--unshipped`. Freezing again
     changes nothing. It only adds to entries, and every other byte stays.
 16. `prereleases=skip` never skips a final release or hides a recorded stamp.
@@ -55,7 +56,8 @@ None.
 - A stamp is printed without leading zeros, and may be read with them.
 - A recorded stamp needs as many dotted numbers as its target's template, but needn't fit its fields.
 - An option that's given twice stops the command.
-- In both files, a line ends at LF, CR LF, CR, U+0085, U+2028 or U+2029, and so does its comment.
+- In both files, a line ends at LF, CR LF, CR, U+0085, U+2028 or U+2029, and so does its comment. Only
+  a history's messages name the last three, since the targets have to be UTF-8 anyway.
 - A history line that can't be read, or that names an unknown target, stops the command.
 - An audit passes over a line that's marked `-` for the target, even when it picks a spelling.
 - A release is refused once for having no stamp, and once for each different stamp above the max. So

@@ -101,6 +101,11 @@ A history with no entries is what a failed `git tag |` leaves, so a command that
 with 2. For a real first release, pass `--first` to `approve` or `record`. That exits with 2 on any
 other history, so it can't be left in a script. A line such as `1.0.0 android=-` is an entry.
 
+A history's comments are best saved as UTF-8, since one in another encoding can be split. U+0085,
+U+2028 and U+2029 end a line, and their bytes can be plain text elsewhere, as `В…` is in Windows-1251.
+The rest of the comment is then read as a line. If it can't be read, the message names the character.
+If the file ends in one of them, `record` first adds an LF.
+
 ## Keeping a history
 ### Start it from tags
     $ git tag | stamp freeze - -t targets.txt > releases.txt
@@ -267,7 +272,8 @@ The rest is only tested:
 - Reading the command line, and passing its `-t` and `--only` on to the choice of targets.
 - That `explain`, `bump`, `translate`, `decode` and `freeze` hand their input to the proved functions,
   and that `translate` prints no stamps if a target refuses.
-- That the line which `record` adds reads back as just the approved stamps, and how it ends.
+- That the line which `record` adds reads back as just the approved stamps, how it ends, and that it
+  never joins a comment in another encoding.
 - That `freeze` writes what it picked in the right place, that it reads back, that every other byte
   stays, and that an audit's whole report stays the same.
 - Taking turns, and what a crash or a failing disk leaves. These are simulated at each file

@@ -1,7 +1,7 @@
 // A release history, in which each line has a version, and may say what it shipped as:
 //
 //     4.1.0  android=40100  windows=-
-import ./lines { Entry, bad_entry }
+import ./lines { BadEntry, Entry, bad_entry }
 import ./marks { Mark }
 import ./stamps { Refusal, Stamp }
 import ./targets { Target }
@@ -49,8 +49,19 @@ pub spec fn have_same_standings(a: [Release], b: [Release], target: Target) -> B
 
 pub fn parse(file: [u8], known: [Target]) -> List<Release> {
   var releases = List<Release>()
-  lines.each_entry(file, entry => releases.push(parse_release(entry, known)))
+  lines.each_entry(file, entry => {
+    release = parse_release(entry, known) catch e { fail with_encoding_hint(e, entry) }
+    releases.push(release)
+  })
+
   releases
+}
+
+fn with_encoding_hint(problem: BadEntry, entry: Entry) -> BadEntry {
+  line_end = entry.follows else return problem
+  name = "U+{Int(line_end).hex(4).upper_ascii()}"
+  hint = "this line follows {name}, so if it's part of a comment, save the file as UTF-8"
+  bad_entry("{problem.message} ({hint})")
 }
 
 fn parse_release(entry: Entry, known: [Target]) -> Release {

@@ -7,38 +7,45 @@ pub data BadLine { line_number: Int, message: Text }
 
 pub fn bad_entry(message: Str) -> BadEntry { BadEntry { message } }
 
-// `end` is the position in the file just after the entry's last word.
-pub data Entry { first: Str, rest: [Str], end: Size }
+// `end` is the position in the file just after the entry's last word. `follows` is the line end
+// just before the entry, if that's a doubtful one.
+pub data Entry { first: Str, rest: [Str], end: Size, follows: Char? }
 
 // This works on bytes, since a comment may be in any encoding.
 pub fn each_entry(file: [u8], read: fn(Entry) fails BadEntry) {
-  var line_number = 0
+  var line_number = 0, doubtful_end: Char? = none
   each_line(file, line => {
     line_number += 1
+    follows = replace(edit doubtful_end, line.doubtful_end())
     bytes = line.text.cut('#').0.trim_end()
     text = bytes.utf8_lossy()
     words = text.words().list()
     if words.is_empty() { return }
-    read(Entry { first: words[0], rest: words[1..], end: line.start + bytes.size }) catch e {
-      fail BadLine { line_number, message: e.message }
-    }
+    entry = Entry { first: words[0], rest: words[1..], end: line.start + bytes.size, follows }
+    read(entry) catch e { fail BadLine { line_number, message: e.message } }
   })
 }
 
 // The new line ends in CR LF if the file's last line end is that.
 pub fn with_line(file: [u8], text: Str) -> List<u8> {
-  var uses_cr_lf = false, is_unfinished = false
+  var uses_cr_lf = false, needs_ending = false
   each_line(file, line => {
-    is_unfinished = line.ending.is_empty()
-    if not is_unfinished { uses_cr_lf = line.ending == "\r\n".bytes }
+    needs_ending = line.ending.is_empty() or line.doubtful_end() is not none
+    if not line.ending.is_empty() { uses_cr_lf = line.ending == "\r\n".bytes }
   })
 
   ending = if uses_cr_lf { "\r\n" } else { "\n" }
-  concat([file, if is_unfinished { ending } else { "" }, text, ending])
+  concat([file, if needs_ending { ending } else { "" }, text, ending])
 }
 
 // `ending` is empty if the line is unfinished.
 data Line { start: Size, text: [u8], ending: [u8] }
+
+// A line end that isn't ASCII is doubtful, since its bytes may be plain text in another encoding.
+fn Line.doubtful_end(self) -> Char? {
+  if @ending.is_ascii() { return none }
+  @ending.decode_char(0)?.0
+}
 
 const byte_order_mark = "\u{feff}"
 

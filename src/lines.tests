@@ -52,7 +52,8 @@ test "a new line ends in CR LF only if the last line end is that, and so does an
   (first, last) = (each(LineEnd.all), each(LineEnd.all))
   end = if last == :cr_lf { "\r\n" } else { "\n" }
   file = "a{first.text}b{last.text}"
-  expect with_line(file, "new").utf8() == "{file}new{end}"
+  added = if last is :lf | :cr_lf | :cr { "" } else { "\n" }
+  expect with_line(file, "new").utf8() == "{file}{added}new{end}"
 
   unfinished = file + each("c", "# c", " ")
   expect with_line(unfinished, "new").utf8() == "{unfinished}{end}new{end}"
