@@ -615,6 +615,52 @@ test "--unshipped marks each entry that doesn't mention the target, even one tha
   })
 }
 
+test "what a history says of a retired target is kept and ignored" with scenarios {
+  value = each("1.0", "-", "", "v=1/é")
+  past = "0.9.0 gone=-\n1.0.0 t=10000 gone={value}\n"
+  with_tool(() => {
+    write_file("targets", "gone retired  # since 1.0.0\n{t_target}")
+    write_file("past", past)
+    expect run_command("approve 1.1.0 past -t targets --only t") == printed("10100")
+    expect run_command("record 1.1.0 past -t targets") == printed("t=10100")
+    expect run_command("freeze past -t targets") == CommandResult {}
+    expect read_file("past") == "0.9.0 gone=- t=900\n1.0.0 t=10000 gone={value}\n1.1.0 t=10100\n"
+  })
+}
+
+test "a retired target can't be chosen, or be all that there is" with scenarios {
+  with_tool(() => {
+    write_file("targets", "gone retired\n{t_target}")
+    write_file("none", "gone retired\nold retired")
+    write_file("past", "1.0.0 gone=1")
+    for command in [
+      "translate 1.1.0 --only gone",
+      "approve 1.1.0 past --only gone",
+      "record 1.1.0 past --only gone",
+      "freeze past --only gone",
+      "freeze past --only gone --unshipped",
+      "audit past --only gone",
+      "decode gone 1",
+      "decode gone 1 --history past",
+    ] {
+      expect run_command("{command} -t targets") == unusable("the target 'gone' is retired")
+    }
+
+    expect run_command("{each("explain 1.1.0", "translate 1.1.0", "audit past")} -t none")
+      == unusable("none has only retired targets")
+    expect read_file("past") == "1.0.0 gone=1"
+  })
+}
+
+test "an unknown name in a history stops the command, and suggests retiring it" with scenarios {
+  with_tool(() => {
+    write_file("targets", "old retired\n{t_target}")
+    expect run_command("approve 1.1.0 - -t targets", input: "1.0.0 t=10000 gone=1.0\n") == unusable(
+      "-:1: no target is named 'gone', so if it was dropped, add 'gone retired' to the targets"
+    )
+  })
+}
+
 // The commands that write.
 table Writer | command: Str {
   everywhere | "record 4.2.0 history -t three"
