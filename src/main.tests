@@ -829,6 +829,73 @@ test "after --unshipped, a target has had just the releases that are recorded fo
   })
 }
 
+// What each command that doesn't write says of one target.
+fn answers_for(world: World, at: Int, new: SmallVersion) -> List<CommandResult> {
+  name = target_names[at]
+  var questions: List<Text> = [
+    "translate {new.written()} --only {name}",
+    "approve {new.written()} history --only {name}",
+    "audit history --only {name}",
+  ]
+  if world.targets[at].stamp(new) is some(stamp) {
+    questions.push("decode {name} {dotted(stamp)} --history history")
+  }
+
+  questions.map(question => run_command("{question} -t targets"))
+}
+
+test "adding or retiring a target changes no answer for another, and loses no history" (
+  world: World,
+  new: SmallVersion,
+  at: Bit,
+) with scenarios {
+  (name, other) = (target_names[at], target_names[1 - at])
+  past = world.history_file()
+  freeze_one = "freeze - -t targets --only {name}"
+  in_world(world, () => {
+    answers = answers_for(world, at, new)
+    frozen = run_command(freeze_one, input: past)
+    retired = "{other} retired\n{world.targets[at].line(name)}"
+    added = "{ios_target}\n{world.targets_file()}"
+    for changed in [retired, added] {
+      write_file("targets", changed)
+      expect answers_for(world, at, new) == answers
+      expect run_command(freeze_one, input: past) == frozen
+    }
+
+    _ = run_command("freeze history -t targets --only ios --unshipped")
+    expect answers_for(world, at, new) == answers
+    expect read_file("history")?.replace(" ios=-", "") == past
+  })
+}
+
+test "no command prints or writes anything for a retired target" (
+  world: World,
+  new: SmallVersion,
+  at: Bit,
+) with scenarios {
+  (name, other) = (target_names[at], target_names[1 - at])
+  in_world(world, () => {
+    write_file("targets", "{world.targets[at].line(name)}{other} retired")
+    expect run_command("translate {new.written()} -t targets").exit_code != 2
+    for command in [
+      "explain {new.written()}",
+      "translate {new.written()}",
+      "audit history",
+      "approve {new.written()} history",
+      "record {new.written()} history",
+      "freeze history",
+    ] {
+      ran = run_command("{command} -t targets")
+      expect not ran.stdout.contains(other) and not ran.stderr.contains(other)
+    }
+
+    mentions = (read_file("history") else panic("expected a history")).words()
+      .filter(word => word.starts_with(other))
+    expect mentions == world.history_file().words().filter(word => word.starts_with(other))
+  })
+}
+
 test "decode names every release that shipped with a stamp, and no other" (
   world: World,
   other: SmallVersion,
