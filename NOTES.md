@@ -40,6 +40,7 @@ None.
 20. `bump pre` never changes the major, minor or patch.
 21. The rules for joined words, such as `rc3`, affect no bump that has neither a joined prerelease nor
     a joined stage.
+22. Adding or retiring a target changes no answer given with `--only` for another, and loses no history.
 
 ## Other rules
 - A version may start with a `v`, which isn't printed. Its numbers, and a stamp's, are below 2^63.
@@ -58,7 +59,8 @@ None.
 - An option that's given twice stops the command.
 - In both files, a line ends at LF, CR LF, CR, U+0085, U+2028 or U+2029, and so does its comment. Only
   a history's messages name the last three, since the targets have to be UTF-8 anyway.
-- A history line that can't be read, or that names an unknown target, stops the command.
+- A history line that can't be read, or that names an unknown target, stops the command. So does one
+  that names a target twice, even a retired one.
 - An audit passes over a line that's marked `-` for the target, even when it picks a spelling.
 - A release is refused once for having no stamp, and once for each different stamp above the max. So
   there can be more refused lines than releases.

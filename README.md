@@ -42,7 +42,8 @@ use one target, and print its bare stamp. The exit code is 0 for success, 1 for 
 that found a fault, and 2 for input that can't be used or output that can't be written or saved.
 
 ## Targets
-Each line of the `-t` file has a name, a template, and any ranks and settings. `#` starts a comment.
+Each line of the `-t` file has a name, a template, and any ranks and settings, or else just a name and
+the word `retired`. `#` starts a comment.
 
     windows  {major:16b}.{minor:16b}.{patch:16b}.{stage:1d}{number:3d}  beta=2 rc=3 final=9
     android  {major:0..209}{minor:2d}{patch:2d}{stage:1d}{number:2d}    rc=3 final=9 max=2100000000
@@ -128,7 +129,7 @@ stop it. If you have no tags yet, `record --first` creates the file.
     4.2.0-rc.3 windows=4.2.0.3003 android=40200303
     4.2.0 windows=- android=40200900
 
-With `--only` the other targets are marked `-`, so each can be recorded later, on another line. The
+With `--only` the other targets in use are marked `-`, so each can be recorded later, on another line. The
 history has to be a file, and not `-`.
 
 ### Change a template
@@ -157,6 +158,23 @@ them can then be recorded for it.
 `--unshipped` needs `--only`. It adds `ios=-` to each entry that doesn't mention `ios`, even one that
 the template would refuse. This is the only freeze that can change an answer, so don't use it on a
 target that has had those releases.
+
+### Retire a target
+Don't delete its line, since a history that names an unknown target is refused. Freeze first, so that
+its stamps outlast its template, and then put the word `retired` in place of all but its name.
+
+    $ stamp freeze releases.txt -t targets.txt --only windows
+    $ $EDITOR targets.txt
+    $ grep windows targets.txt
+    windows  retired
+    $ stamp record 4.3.0 releases.txt -t targets.txt
+    android=40300900
+    ios=4.3.0
+
+A history may give a retired target any value, which is kept and ignored. No command prints or writes
+anything for it. Choosing it for `--only` or `decode` exits with 2, and so does a file that has only
+retired targets, or has a name twice. To bring it back, restore its line and mark the releases that it
+missed, as for a new target.
 
 ### Trace a stamp
 Plain `decode` knows only today's template, so it can name the wrong version for a stamp that was made
@@ -276,6 +294,8 @@ The rest is only tested:
   never joins a comment in another encoding.
 - That `freeze` writes what it picked in the right place, that it reads back, that every other byte
   stays, and that an audit's whole report stays the same.
+- That adding or retiring a target changes no answer for another, and that nothing is printed or
+  written for a retired one.
 - Taking turns, and what a crash or a failing disk leaves. These are simulated at each file
   operation, and test/turns.sh races real processes.
 - Reading a stamp, and spelling stamps and decoded versions. With a history, the order of those

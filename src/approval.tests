@@ -2,7 +2,7 @@ import ./samples { Template, one_digit_each }
 
 fn verdict(version: Str, past: Str, template: Str = one_digit_each) -> Text {
   target = samples.target(template)
-  releases = history.parse(past, [target])
+  releases = samples.releases(past, target)
   candidate = versions.parse(version)
   stamp = approve(target, candidate, releases) catch objection { return "{objection}" }
   "approved {stamp}"

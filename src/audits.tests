@@ -30,9 +30,9 @@ test "an audit finds what comparing every pair does" (
 test "each of a release's stamps is checked against the other releases" {
   target = samples.target(samples.one_digit_each)
   rebuilds = "1.0.0+a t=5\n1.0.0+b t=7\n"
-  expect audit(target, history.parse(rebuilds + "1.0.1 t=8", [target])).is_clean()
+  expect audit(target, samples.releases(rebuilds + "1.0.1 t=8", target)).is_clean()
   for (stamp, count) in [(7, 1), (6, 1), (5, 2), (4, 2)] {
-    expect audit(target, history.parse(rebuilds + "1.0.1 t={stamp}", [target])).conflicts.size
+    expect audit(target, samples.releases(rebuilds + "1.0.1 t={stamp}", target)).conflicts.size
       == count
   }
 }
@@ -48,7 +48,7 @@ test "a release is refused once for having no stamp, and once for each stamp abo
     1.10.0+f t=5
     1.10.0
     """
-  found = audit(target, history.parse(past, [target]))
+  found = audit(target, samples.releases(past, target))
   expect found.release_count == 1
   expect found.refused.map(refused => refused.version.build) == ["b", "c", "d"]
 }

@@ -4,7 +4,7 @@ const two_targets = `a {major:1d}{minor:1d}` + "\n" + `b {minor:1d}.{patch:1d} p
 
 fn frozen(file: [u8]) -> List<u8> {
   known = templates.parse(two_targets)
-  freeze(file, history.parse(file, known), known)
+  freeze(file, history.parse(file, known), known.active)
 }
 
 table Entry  | text: Str        | added: Str {

@@ -4,7 +4,7 @@
 import ./lines { BadEntry, Entry, bad_entry }
 import ./marks { Mark }
 import ./stamps { Refusal, Stamp }
-import ./targets { Target }
+import ./targets { Roster, Target }
 import ./versions { Version }
 
 // What's known of one release on one target.
@@ -47,7 +47,7 @@ pub spec fn have_same_standings(a: [Release], b: [Release], target: Target) -> B
   }
 }
 
-pub fn parse(file: [u8], known: [Target]) -> List<Release> {
+pub fn parse(file: [u8], known: Roster) -> List<Release> {
   var releases = List<Release>()
   lines.each_entry(file, entry => {
     release = parse_release(entry, known) catch e { fail with_encoding_hint(e, entry) }
@@ -64,12 +64,14 @@ fn with_encoding_hint(problem: BadEntry, entry: Entry) -> BadEntry {
   bad_entry("{problem.message} ({hint})")
 }
 
-fn parse_release(entry: Entry, known: [Target]) -> Release {
+fn parse_release(entry: Entry, known: Roster) -> Release {
   version = versions.parse(entry.first) catch e { fail bad_entry("{e}") }
   var recorded = Map<Text, Standing>()
   for name, stamp in lines.parse_settings(entry.rest) {
-    target = known.first_where(each => each.name == name)
-      else fail bad_entry("no target is named '{name}'")
+    if known.retired.has(name) { continue }
+    target = known.active.first_where(each => each.name == name) else fail bad_entry(
+      "no target is named '{name}', so if it was dropped, add '{name} retired' to the targets"
+    )
     recorded[name] = parse_standing(target, stamp)
   }
 
@@ -82,10 +84,10 @@ fn parse_standing(target: Target, text: Str) -> Standing {
   :shipped(stamp)
 }
 
-// The line names every target, since one that's left out would be taken to have the release.
-pub fn with_release(file: [u8], version: Version, known: [Target], approved: [Mark]) -> List<u8> {
+// The line names every active target, since one that's left out would be taken to have the release.
+pub fn with_release(file: [u8], version: Version, known: Roster, approved: [Mark]) -> List<u8> {
   var line = "{version}"
-  for target in known {
+  for target in known.active {
     mark = approved.first_where(each => each.name == target.name)
       else Mark { name: target.name, stamp: none }
     line += " {mark}"

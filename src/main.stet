@@ -13,7 +13,7 @@ import ./marks { Mark, Refused }
 import ./reports
 import ./room
 import ./stamps
-import ./targets { Target }
+import ./targets { Roster, Target }
 import ./templates
 import ./versions { StageName }
 
@@ -111,18 +111,22 @@ fn in_file(name: Str, problem: BadLine) -> BadInput {
   BadInput { message: "{name}:{problem.line_number}: {problem.message}" }
 }
 
-fn read_targets(file: cli.File) -> List<Target> {
+fn read_targets(file: cli.File) -> Roster {
   text = io.read_text(file.path())
   known = templates.parse(text) catch e { fail in_file(file.text(), e) }
-  if known.is_empty() { fail BadInput { message: "{file.text()} has no targets" } }
+  if known.active.is_empty() {
+    what = if known.retired.is_empty() { "no targets" } else { "only retired targets" }
+    fail BadInput { message: "{file.text()} has {what}" }
+  }
+
   known
 }
 
-fn read_history(file: cli.FileOrDash, known: [Target]) -> List<Release> {
+fn read_history(file: cli.FileOrDash, known: Roster) -> List<Release> {
   parse_history(file, io.reader_or_stdin(file.path()).read_all(), known)
 }
 
-fn parse_history(file: cli.FileOrDash, contents: [u8], known: [Target]) -> List<Release> {
+fn parse_history(file: cli.FileOrDash, contents: [u8], known: Roster) -> List<Release> {
   history.parse(contents, known) catch e { fail in_file(file.text(), e) }
 }
 
@@ -137,18 +141,19 @@ fn failure_to_update(path: Path, written: List<u8>?, error: io.Error) -> BadInpu
   }
 }
 
-fn choose(known: [Target], only: Text?) -> List<Target> {
-  claim if only is none { succeeds and identical(result, known) }
+fn choose(known: Roster, only: Text?) -> List<Target> {
+  claim if only is none { succeeds and identical(result, known.active) }
   claim if succeeds and only is some(wanted) {
-    result is [target] and target.name == wanted and known.has(target)
+    result is [target] and target.name == wanted and known.active.has(target)
   }
 
-  name = only else return known
+  name = only else return known.active
   [find_target(known, name)]
 }
 
-fn find_target(known: [Target], name: Str) -> Target {
-  known.first_where(target => target.name == name)
+fn find_target(known: Roster, name: Str) -> Target {
+  if known.retired.has(name) { fail BadInput { message: "the target '{name}' is retired" } }
+  known.active.first_where(target => target.name == name)
     else fail BadInput { message: "no target is named '{name}'" }
 }
 
@@ -183,7 +188,7 @@ fn explain(text: Str, options: ExplainOptions) -> Outcome {
   version = versions.parse(text)
   var sections: List<Text> = [reports.explain_version(version)]
   if options.targets is some(file) {
-    sections += read_targets(file).map(target => reports.explain_stamp(target, version))
+    sections += read_targets(file).active.map(target => reports.explain_stamp(target, version))
   }
 
   io.write_stdout(sections.join("\n"))
@@ -365,7 +370,7 @@ fn freeze(file: cli.FileOrDash, options: FreezeOptions) -> Outcome {
 fn frozen_history(
   file: cli.FileOrDash,
   contents: [u8],
-  known: [Target],
+  known: Roster,
   chosen: [Target],
   is_unshipped: Bool,
 ) -> List<u8> {

@@ -577,7 +577,10 @@ test "freeze leaves alone a history that it can't use" with scenarios {
     expect run_command("freeze - -t three") == unusable("the history has no releases")
     for (past, message) in [
       ("# None yet\n", "the history has no releases"),
-      ("4.0.0\n4.0.100\n4.1.0 ios=1", "past:3: no target is named 'ios'"),
+      (
+        "4.0.0\n4.0.100\n4.1.0 ios=1",
+        "past:3: no target is named 'ios', so if it was dropped, add 'ios retired' to the targets",
+      ),
     ] {
       write_file("past", past)
       expect run_command("freeze past -t three") == unusable(message) and read_file("past") == past
@@ -773,7 +776,7 @@ test "record answers as approve does, and its line reads back as just those stam
 
     added = releases[world.lines.size]
     expect added.version == new.version()
-    for at, target in known {
+    for at, target in known.active {
       if (only else at) == at and world.approved_stamp(at, new) is some(numbers) {
         expect added.standing(target) == :shipped(stamps.Stamp { numbers })
       } else {
@@ -874,9 +877,11 @@ test "no command prints or writes anything for a retired target" (
   new: SmallVersion,
   at: Bit,
 ) with scenarios {
-  (name, other) = (target_names[at], target_names[1 - at])
+  // It's renamed, since messages use "first" as a plain word.
+  past = world.history_file().replace(target_names[1 - at], "gone")
   in_world(world, () => {
-    write_file("targets", "{world.targets[at].line(name)}{other} retired")
+    write_file("history", past)
+    write_file("targets", "{world.targets[at].line(target_names[at])}gone retired")
     expect run_command("translate {new.written()} -t targets").exit_code != 2
     for command in [
       "explain {new.written()}",
@@ -887,12 +892,12 @@ test "no command prints or writes anything for a retired target" (
       "freeze history",
     ] {
       ran = run_command("{command} -t targets")
-      expect not ran.stdout.contains(other) and not ran.stderr.contains(other)
+      expect not ran.stdout.contains("gone") and not ran.stderr.contains("gone")
     }
 
-    mentions = (read_file("history") else panic("expected a history")).words()
-      .filter(word => word.starts_with(other))
-    expect mentions == world.history_file().words().filter(word => word.starts_with(other))
+    saved = read_file("history") else panic("expected a history")
+    expect saved.words().filter(word => word.starts_with("gone"))
+      == past.words().filter(word => word.starts_with("gone"))
   })
 }
 

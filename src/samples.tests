@@ -1,9 +1,15 @@
 // Targets and versions that several modules' tests share.
-import ./targets { Target }
+import ./history { Release }
+import ./targets { Roster, Target }
 import ./templates
 import ./versions { Version }
 
-pub fn target(template: Str) -> Target { templates.parse("t {template}")[0] }
+pub fn target(template: Str) -> Target { templates.parse("t {template}").active[0] }
+
+// Reads a history that mentions no other target.
+pub fn releases(past: Str, only: Target) -> List<Release> {
+  history.parse(past, Roster { active: [only] })
+}
 
 // Stamps 4.2.0-rc.3 as 42033.
 pub const one_digit_each =

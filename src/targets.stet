@@ -32,6 +32,9 @@ pub type Target {
     }
   }
 
+// All that a targets file has. A retired target is only a name that a history may still mention.
+pub data Roster { active: List<Target> = [], retired: Set<Text> = Set() }
+
 pub fn Target.skips(self, version: Version) -> Bool {
   claim result == (@skips_prereleases and version.prerelease.size > 0)
 

@@ -1,29 +1,38 @@
-// Reads a targets file, in which each line has a name, a template, and any ranks and settings:
+// Reads a targets file, in which each line has a name, and then either a template with any ranks
+// and settings, or the word retired:
 //
 //     android  {major:0..209}{minor:2d}{patch:2d}{stage:1d}{number:2d}  rc=3 final=9 max=2100000000
+//     symbian  retired
 import ./fields { Field, Limit, Source }
 import ./lines { bad_entry }
-import ./targets { Ranks, Target }
+import ./targets { Ranks, Roster, Target }
 import ./versions { StageName }
 
 const decimal_digits = ascii_set("0123456789")
 
-pub fn parse(text: Str) -> List<Target> {
-  var found = List<Target>()
+pub fn parse(text: Str) -> Roster {
+  var found = Roster {}
   lines.each_entry(text, entry => {
     name = entry.first
-    if found.any(target => target.name == name) { fail bad_entry("{name} is defined twice") }
-    found.push(parse_target(name, entry.rest))
+    if not name.bytes.all(c => c.is_letter() or c.is_digit() or c is '-' | '_' | '.') {
+      fail bad_entry("a target's name may only have ASCII letters, digits, - _ and .")
+    }
+
+    if found.retired.has(name) or found.active.any(target => target.name == name) {
+      fail bad_entry("{name} is defined twice")
+    }
+
+    match entry.rest {
+      ["retired"] => _ = found.retired.add(name)
+      ["retired", ..] => fail bad_entry("nothing may come after retired")
+      else => found.active.push(parse_target(name, entry.rest))
+    }
   })
 
   found
 }
 
 fn parse_target(name: Str, words: [Str]) -> Target {
-  if not name.bytes.all(c => c.is_letter() or c.is_digit() or c is '-' | '_' | '.') {
-    fail bad_entry("a target's name may only have ASCII letters, digits, - _ and .")
-  }
-
   template = words.first() else fail bad_entry("{name} needs a template")
   layout = split_numbers(template).map(parse_fields)
 

@@ -5,7 +5,8 @@ fn complaint(text: Str) -> Text {
 
 test "a template has widths in digits, bits and ranges, and fixed digits" {
   line = `t {major:8b}.07{minor:0..64}{stage:1d}.0 beta=1 rc=2 final=9`
-  [target] = parse("\u{feff}# Ours\r\n\r\n{line}  # note\r\n") else panic("expected one target")
+  [target] =
+    parse("\u{feff}# Ours\r\n\r\n{line}  # note\r\n").active else panic("expected one target")
   expect target.name == "t"
   expect target.layout.map(group => group.map(field => "{field.source} {field.limit}").join(", "))
     == ["major 255", "fixed(7) 99, minor 64, stage 9", "fixed(0) 9"]
@@ -24,13 +25,13 @@ test "a template may reach its maximum, and not pass it" {
 
 test "the maximum is kept as written, and limits each of the dotted numbers" {
   template = each(`{major:2d}.{minor:1d}.0`, `0.{major:2d}.{minor:1d}`, `0.{major:1d}.9{minor:1d}`)
-  expect parse("t {template}")[0].max is none
-  expect parse("t {template} max=99")[0].max == 99
+  expect parse("t {template}").active[0].max is none
+  expect parse("t {template} max=99").active[0].max == 99
   for max in [0, 98] {
     expect complaint("t {template} max={max}").contains("above max={max},")
   }
 
-  expect parse(`t {stage:2d} max=99 rc=1 final=2`)[0].max == 99
+  expect parse(`t {stage:2d} max=99 rc=1 final=2`).active[0].max == 99
   expect complaint(`t {stage:2d} max=98 rc=1 final=2`).contains("can reach 99")
 }
 
@@ -42,11 +43,18 @@ test "a template that could put a prerelease after its final release is refused"
 }
 
 test "only prereleases=skip makes a target skip prereleases" {
-  expect parse(`t {major:1d} prereleases=skip max=9`)[0].skips_prereleases
-  expect not parse(`t {major:1d}`)[0].skips_prereleases
+  expect parse(`t {major:1d} prereleases=skip max=9`).active[0].skips_prereleases
+  expect not parse(`t {major:1d}`).active[0].skips_prereleases
 
-  ranked = parse(`t {stage:1d} prereleases=1 final=9`)[0]
+  ranked = parse(`t {stage:1d} prereleases=1 final=9`).active[0]
   expect not ranked.skips_prereleases and ranked.stage_ranks.keys() == ["prereleases"]
+}
+
+test "a target may be retired, and no name may come twice" {
+  found = parse("gone retired  # in 2020\nretired 1\nold\tretired")
+  expect found.active.map(target => target.name) == ["retired"]
+  expect found.retired.keys() == ["gone", "old"]
+  expect complaint("t {each("retired", "1")}\nt {each("retired", "1")}") == "2: t is defined twice"
 }
 
 test "a malformed line is refused, with the reason" {
@@ -54,6 +62,10 @@ test "a malformed line is refused, with the reason" {
   for (line, reason) in [
     (`t`, "needs a template"),
     (`{major:1d}`, "a target's name"),
+    (`a=b retired`, "a target's name"),
+    (`t retired max=9`, "nothing may come after retired"),
+    (`t {major:1d} retired`, "expected NAME=VALUE"),
+    (`t Retired`, "expected a field or digits"),
     (`t {major:1d}.`, "each side of a dot"),
     (`t {major:1d`, "no closing brace"),
     (`t {major:1d}é`, "expected a field or digits at 'é'"),
