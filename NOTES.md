@@ -1,7 +1,9 @@
 # Notes
 
 ## Open questions
-None.
+- **Should an audit fail if later versions fit, but none could be approved?** With the template
+  `{major:2d}{minor:2d}` and the release 99.99.0, only later patches fit, and each would repeat 9999.
+  The audit passes, since rule 12 takes a version to fit if it has a stamp.
 
 ## Rules that must always hold
 1. A prerelease sorts before its final release, both as a version and as a stamp.

@@ -129,8 +129,8 @@ stop it. If you have no tags yet, `record --first` creates the file.
     4.2.0-rc.3 windows=4.2.0.3003 android=40200303
     4.2.0 windows=- android=40200900
 
-With `--only` the other targets in use are marked `-`, so each can be recorded later, on another line. The
-history has to be a file, and not `-`.
+With `--only` the other targets in use are marked `-`, so each can be recorded later, on another line.
+The history has to be a file, and not `-`.
 
 ### Change a template
 Freeze first, so that every release keeps the stamp that the old template gave it. Then edit the
@@ -144,8 +144,8 @@ The target has to keep its name and its count of dotted numbers, or its recorded
 
 ### Add a target
 A release is taken to have shipped to every target that its line doesn't mention, even one that was
-added later. So right after you add a target, say that the old releases never shipped there. Any of
-them can then be recorded for it.
+added later. So right after you add a target, say that the old releases never shipped there. They
+can then be recorded for it as new versions are.
 
     $ echo 'ios  {major:2d}.{minor:2d}.{patch:2d}  prereleases=skip' >> targets.txt
     $ stamp freeze releases.txt -t targets.txt --only ios --unshipped
@@ -273,8 +273,8 @@ return, and translating is also proved never to crash or overflow.
   with none, and under the first one's spelling.
 - An audit never passes a target that has had a release unless some later version fits its template.
   If it says that no version after the latest release fits, then none does.
-- An audit finds the next version blocked exactly when it is, by the rule under Audits, and names
-  the highest stamp in its way. `approve` would refuse that version. But `approve` may also refuse the
+- An audit finds a recorded stamp in the next version's way exactly when one is, by the rule under
+  Audits, and names the highest. `approve` would refuse that version. But `approve` may also refuse the
   next version after an audit has passed, as when the template leaves out the patch.
 - An audit passes exactly when it has none of those faults, and `audit` passes only if each chosen
   target's audit of the whole history did.
