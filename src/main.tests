@@ -52,6 +52,7 @@ test "bump prints the next version" with scenarios {
   with_tool(() => {
     expect run_command("bump pre 4.2.0-rc.3") == printed("4.2.0-rc.4")
     expect run_command("bump minor 4.2.0 --stage beta") == printed("4.3.0-beta.1")
+    expect run_command("bump minor 4.2.7-rc.3+b1 --stage beta") == printed("4.3.0-beta.1")
     expect run_command("bump pre 4.2.0-rc.3 --stage beta")
       == refused(["can't bump 4.2.0-rc.3: that stage sorts before the one that it's in"])
     expect run_command("bump minor 4.2.0 --stage 7").exit_code == 2
@@ -109,6 +110,35 @@ test "explain shows how each target stamps a version, or why it can't" with scen
   })
 }
 
+test "explain says which targets skip or refuse a prerelease, and leaves out a retired one"
+    with scenarios {
+  android = `android {major:0..209}{minor:2d}{patch:2d}{stage:1d}{number:2d} rc=3 final=9`
+  plain = `plain {major:2d}.{minor:2d}`
+  with_tool(() => {
+    write_file("targets", [android, "gone retired", store_target, plain].join("\n"))
+    expect run_command("explain v4.2.0-rc.3+b7 -t targets") == printed("""
+      4.2.0-rc.3+b7 is a prerelease
+        major       4
+        minor       2
+        patch       0
+        prerelease  rc.3  sorts before 4.2.0
+        build       b7    never affects order
+
+      android: 40200303
+        field   value  limit   part of
+        major       4    209  40200303
+        minor       2     99  40200303
+        patch       0     99  40200303
+        stage       3      9  40200303
+        number      3     99  40200303
+
+      store: skips prereleases
+
+      plain: refused, as this target takes only final releases
+      """)
+  })
+}
+
 test "translate prints every target's stamp, or none" with scenarios {
   with_tool(() => {
     expect run_command("translate 4.2.0-rc.3 -t targets")
@@ -118,6 +148,29 @@ test "translate prints every target's stamp, or none" with scenarios {
       == refused(["android: minor 100 is above its field's limit of 99"])
     expect run_command("translate 4.2.0-rc.1.2 -t targets --only android")
       == refused(["android: a prerelease has to be a stage with at most one number, as in rc.3"])
+  })
+}
+
+test "translate packs bits, ranges and fixed digits" with scenarios {
+  targets = [
+    `bits {major:8b}{minor:8b}{patch:8b}`,
+    `fixed 1{major:2d}.{minor:1d}05`,
+    `mixed 1{major:8b}`,
+    `months {major:1d}{minor:0..11}`,
+  ]
+  with_tool(() => {
+    write_file("targets", targets.join("\n"))
+    expect run_command("translate 4.2.1+b9 -t targets")
+      == printed("bits=262657\nfixed=104.205\nmixed=260\nmonths=50")
+  })
+}
+
+test "a template that could pass its max stops even a version that wouldn't" with scenarios {
+  with_tool(() => {
+    write_file("targets", `android {major:0..210}{minor:7d} max=2100000000`)
+    expect run_command("translate 1.0.0 -t targets") == unusable(
+      "targets:1: a number can reach 2109999999, above max=2100000000, so narrow a field"
+    )
   })
 }
 
@@ -149,6 +202,10 @@ test "decode prints every stage that shares a rank" with scenarios {
   with_tool(() => {
     write_file("shared", `t {major:1d}{stage:1d} a=1 b=1 c=2 final=3`)
     expect run_command("decode t 41 -t shared") == printed("4.x.x-a\n4.x.x-a.x\n4.x.x-b\n4.x.x-b.x")
+
+    write_file("shared", `t {major:1d}.{minor:1d}{stage:1d}{number:1d} a=1 b=1 final=2`)
+    expect run_command("decode t 4.210 -t shared")
+      == printed("4.2.x-a\n4.2.x-a.0\n4.2.x-b\n4.2.x-b.0")
   })
 }
 
@@ -287,6 +344,24 @@ fn audit_for(name: Str, past: Str) -> CommandResult {
 
 fn faulted(report: Str) -> CommandResult { CommandResult { exit_code: 1, stdout: "{report}\n" } }
 
+test "audit orders stages by their spelling, whatever their ranks" with scenarios {
+  template = `{major:1d}.{minor:1d}.{patch:1d}.{stage:1d}{number:1d}`
+  with_tool(() => {
+    write_file("targets", "t {template} dev=0 alpha=1 final=3")
+    expect run_command("audit - -t targets", input: "1.0.0-dev.1\n1.0.0-alpha.1\n1.0.0\n")
+      == faulted("""
+        t: 3 releases, 0 collisions, 1 reversed pair, 0 refused
+          reversed: 1.0.0-alpha.1 is before 1.0.0-dev.1, but 1.0.0.11 is above 1.0.0.1
+          field   limit  highest    left  set by
+          major       9        1       8  1.0.0-dev.1
+          minor       9        0       9
+          patch       9        0       9
+          stage       9        3  1 rank
+          number      9        1       8  1.0.0-dev.1
+        """)
+  })
+}
+
 test "audit fails if a recorded stamp blocks the next version" with scenarios {
   with_tool(() => {
     past = "4.1.1 android=2024070101\n4.1.0 android=2024061501\n5.0.0 android=-\n"
@@ -331,6 +406,20 @@ test "audit fails if no later version fits the template" with scenarios {
       """)
     expect audit_for("t", "99.99.99").exit_code == 1
     expect audit_for("t", each("99.99.98", "2027.1.0 t=-")).exit_code == 0
+  })
+}
+
+test "a later version fits if it has a stamp, even one that couldn't be approved" with scenarios {
+  with_tool(() => {
+    write_file("targets", `t {major:2d}{minor:2d}`)
+    expect run_command("audit - -t targets", input: "99.99.0\n") == printed("""
+      t: 1 release, 0 collisions, 0 reversed pairs, 0 refused
+        field  limit  highest  left  set by
+        major     99       99     0  99.99.0
+        minor     99       99     0  99.99.0
+      """)
+    expect run_command("approve 99.99.1 - -t targets", input: "99.99.0\n")
+      == refused(["t: 9999 isn't above 9999, from the earlier 99.99.0"])
   })
 }
 
