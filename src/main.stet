@@ -1,21 +1,24 @@
-// The stamp command. This is the only module that uses files or prints.
+// The stamp command. Each subcommand reads its input, asks other modules, and prints the answer.
 import cli
 import io
-import system
 import ./approval
 import ./audits
 import ./bumps
+import ./choosing { choose, find_target }
+import ./command_line {
+  ApproveOptions, BumpOptions, Command, DecodeOptions, ExplainOptions, FreezeOptions, TargetOptions,
+}
 import ./decoding
 import ./freezing
 import ./history { Release }
-import ./lines { BadLine }
 import ./marks { Mark, Refused }
+import ./output { complain, print_in_batches, print_marks }
 import ./reports
 import ./room
 import ./stamps
+import ./storage { BadInput, failure_to_update, parse_history, read_history, read_targets }
 import ./targets { Roster, Target }
-import ./templates
-import ./versions { StageName }
+import ./versions
 
 // Any other way to print would choose its own exit code for lost output.
 claim never uses Stdout except [io.write_stdout, cli.read, cli.report]
@@ -41,147 +44,15 @@ claim before freezing.mark_unshipped(_, _, _) {
   any cli.read<Command> returned command { command is :freeze(_, options) and options.unshipped }
 }
 
-// Translates release versions into the stamps that installers and stores accept.
-type Command =
-  | explain(version: Text, ExplainOptions)  // show a version's parts
-  // print the next version, where STEP is major, minor, patch, pre or final
-  | bump(step: bumps.Step, version: Text, BumpOptions)
-  | translate(version: Text, TargetOptions)           // print a version's stamps
-  | decode(target: Text, stamp: Text, DecodeOptions)  // print the versions that have a stamp
-  // print a new version's stamps, if they keep their order against a history
-  | approve(version: Text, history: cli.FileOrDash, ApproveOptions)
-  // approve a new version, and add its stamps to the history
-  | record(version: Text, history: cli.FileOrDash, ApproveOptions)
-  // add today's stamps to each line of a history that lacks them
-  | freeze(history: cli.FileOrDash, FreezeOptions)
-  // report a history's collisions and reversed pairs, and the room left in each field
-  | audit(history: cli.FileOrDash, TargetOptions)
-
-data ExplainOptions {
-  targets: cli.File?,  // also show how each of these targets stamps it
-}
-
-data TargetOptions {
-  targets: cli.File,  // the file of templates
-  only: Text?,        // use just this target
-}
-
-data ApproveOptions {
-  targets: cli.File,  // the file of templates
-  only: Text?,        // use just this target
-  first: Bool,        // this is the first release, so the history has to be empty
-}
-
-data FreezeOptions {
-  targets: cli.File,  // the file of templates
-  only: Text?,        // use just this target
-  unshipped: Bool,    // add NAME=- instead, as for a new target that they never shipped to
-} where only is not none or not unshipped, "--unshipped needs --only, to name the target"
-
-data DecodeOptions {
-  targets: cli.File,         // the file of templates
-  history: cli.FileOrDash?,  // print just the releases in it that shipped with the stamp
-}
-
-data BumpOptions {
-  stage: StageName?,  // make it a prerelease in this stage
-}
-
-Command is cli.Cli
-ExplainOptions is cli.Cli { targets as "-t --targets FILE" }
-TargetOptions is cli.Cli { targets as "-t --targets FILE", only as "--only NAME" }
-ApproveOptions is cli.Cli { targets as "-t --targets FILE", only as "--only NAME" }
-FreezeOptions is cli.Cli { targets as "-t --targets FILE", only as "--only NAME" }
-DecodeOptions is cli.Cli { targets as "-t --targets FILE", history as "--history FILE" }
-BumpOptions is cli.Cli { stage as "--stage NAME" }
-
 table Outcome | exit_code: u8 {
   done        | 0
   refused     | 1
   unusable    | 2
 }
 
-type BadInput { message: Text }
-
-BadInput is Shown {
-  fn text(self) -> Text { @message }
-}
-
-fn in_file(name: Str, problem: BadLine) -> BadInput {
-  BadInput { message: "{name}:{problem.line_number}: {problem.message}" }
-}
-
-fn read_targets(file: cli.File) -> Roster {
-  text = io.read_text(file.path())
-  known = templates.parse(text) catch e { fail in_file(file.text(), e) }
-  if known.active.is_empty() {
-    what = if known.retired.is_empty() { "no targets" } else { "only retired targets" }
-    fail BadInput { message: "{file.text()} has {what}" }
-  }
-
-  known
-}
-
-fn read_history(file: cli.FileOrDash, known: Roster) -> List<Release> {
-  parse_history(file, io.reader_or_stdin(file.path()).read_all(), known)
-}
-
-fn parse_history(file: cli.FileOrDash, contents: [u8], known: Roster) -> List<Release> {
-  history.parse(contents, known) catch e { fail in_file(file.text(), e) }
-}
-
-// A save's last step, syncing the folder, can fail once the new history is in place. Undoing it
-// could lose the work of a run that has had its turn since, so that failure says what happened
-// instead.
-fn failure_to_update(path: Path, written: List<u8>?, error: io.Error) -> BadInput {
-  if written is some(contents) and (io.read(path).starts_with(contents) catch _ { false }) {
-    BadInput { message: "the history has changed, but may not have reached the disk: {error}" }
-  } else {
-    BadInput { message: "{error}" }
-  }
-}
-
-fn choose(known: Roster, only: Text?) -> List<Target> {
-  claim if only is none { succeeds and identical(result, known.active) }
-  claim if succeeds and only is some(wanted) {
-    result is [target] and target.name == wanted and known.active.has(target)
-  }
-
-  name = only else return known.active
-  [find_target(known, name)]
-}
-
-fn find_target(known: Roster, name: Str) -> Target {
-  if known.retired.has(name) { fail BadInput { message: "the target '{name}' is retired" } }
-  known.active.first_where(target => target.name == name)
-    else fail BadInput { message: "no target is named '{name}'" }
-}
-
-fn print_marks(found: [Mark], is_bare: Bool) {
-  io.write_stdout(
-    found.map(mark => if is_bare { "{mark.bare_text()}\n" } else { "{mark}\n" }).join("")
-  )
-}
-
 fn refuse(refused: Refused) -> Outcome {
   for reason in refused.reasons { complain(reason) }
   :refused
-}
-
-const batch_bytes = 64 * 1024
-
-// This stands in for io.with_stdout, which ends the program if its pipe is closed.
-fn print_in_batches(fill: fn(fn([u8]) fails io.Error) fails io.Error) {
-  var batch = List<u8>()
-  fill(bytes => {
-    batch.extend(bytes)
-    if batch.size >= batch_bytes {
-      io.write_stdout(batch)
-      batch.clear()
-    }
-  })
-
-  io.write_stdout(batch)
 }
 
 fn explain(text: Str, options: ExplainOptions) -> Outcome {
@@ -426,8 +297,6 @@ fn run(command: Command) -> Outcome {
     :audit(file, options) => audit(file, options)
   }
 }
-
-fn complain(message: Str) { Log.line("stamp: {system.unquoted_line(message)}") }
 
 fn run_command_line() -> u8 {
   command = cli.read<Command>("stamp", reject_repeats: true, prints_help: false) catch e {

@@ -5,6 +5,7 @@ import server/scenarios {
 }
 import ./model { World, dotted, target_names }
 import ./samples { Bit, SmallVersion }
+import ./templates
 
 const example_targets: [u8] = embed "../examples/targets.txt"
 const example_history: [u8] = embed "../examples/history.txt"
