@@ -16,7 +16,9 @@ import ./output { complain, print_in_batches, print_marks }
 import ./reports
 import ./room
 import ./stamps
-import ./storage { BadInput, failure_to_update, parse_history, read_history, read_targets }
+import ./storage {
+  BadInput, Revision, parse_history, read_history, read_targets, rewrite_history, update_history,
+}
 import ./targets { Roster, Target }
 import ./versions
 
@@ -168,32 +170,25 @@ fn record(text: Str, file: cli.FileOrDash, options: ApproveOptions) -> Outcome {
   path = file.path() else fail BadInput { message: "record needs a file to add to, and not -" }
 
   // The approval is inside the update, so that no other run can record between it and the save.
-  var approved = List<Mark>(), written: List<u8>? = none
-  io.update(path, found => {
+  approved = update_history(path, found => {
     // Nothing is saved unless it's approved against all that the file has now, which is kept.
     claim if succeeds {
       history.parse(found else [], known) returns past
         and approval.approve_all(chosen, version, past) returns new
-        and approved == new
-        and result == history.with_release(found else [], version, known, new)
+        and result.to_print == new
+        and result.contents == history.with_release(found else [], version, known, new)
     }
 
-    claim if succeeds and found is some(kept) { result.starts_with(kept) }
+    claim if succeeds and found is some(kept) { result.contents.starts_with(kept) }
 
     if found is none and not options.first { fail io.error(path, :missing) }
     contents = found else []
     releases = parse_history(file, contents, known)
     check_first(options, releases)
-    approved = approval.approve_all(chosen, version, releases)
-    extended = history.with_release(contents, version, known, approved)
-    written = extended
-    extended
-  }) catch e {
-    match e {
-      Refused(refused) => return refuse(refused)
-      BadInput(problem) => fail problem
-      io.Error(error) => fail failure_to_update(path, written, error)
-    }
+    added = approval.approve_all(chosen, version, releases)
+    Revision { contents: history.with_release(contents, version, known, added), to_print: added }
+  }) catch Refused(refused) {
+    return refuse(refused)
   }
 
   print_marks(approved, is_bare: options.only is not none) catch e {
@@ -206,49 +201,19 @@ fn record(text: Str, file: cli.FileOrDash, options: ApproveOptions) -> Outcome {
 fn freeze(file: cli.FileOrDash, options: FreezeOptions) -> Outcome {
   known = read_targets(options.targets)
   chosen = choose(known, options.only)
-  path = file.path() else {
-    frozen = frozen_history(
-      file,
-      io.read_stdin(),
-      known,
-      chosen,
-      options.unshipped,
-    ) catch Refused(refused) {
-      return refuse(refused)
+  rewrite_history(file, contents => {
+    releases = parse_history(file, contents, known)
+    check_not_empty(releases)
+    if options.unshipped {
+      freezing.mark_unshipped(contents, releases, chosen)
+    } else {
+      freezing.freeze(contents, releases, chosen)
     }
-
-    io.write_stdout(frozen)
-    return :done
-  }
-
-  var written: List<u8>? = none
-  io.update(path, found => {
-    contents = found else fail io.error(path, :missing)
-    frozen = frozen_history(file, contents, known, chosen, options.unshipped)
-    written = if frozen == contents { none } else { frozen }
-    frozen
-  }) catch e {
-    match e {
-      Refused(refused) => return refuse(refused)
-      BadInput(problem) => fail problem
-      io.Error(error) => fail failure_to_update(path, written, error)
-    }
+  }) catch Refused(refused) {
+    return refuse(refused)
   }
 
   :done
-}
-
-fn frozen_history(
-  file: cli.FileOrDash,
-  contents: [u8],
-  known: Roster,
-  chosen: [Target],
-  is_unshipped: Bool,
-) -> List<u8> {
-  releases = parse_history(file, contents, known)
-  check_not_empty(releases)
-  if is_unshipped { return freezing.mark_unshipped(contents, releases, chosen) }
-  freezing.freeze(contents, releases, chosen)
 }
 
 fn check_not_empty(releases: [Release]) {
