@@ -98,15 +98,15 @@ fn decode(name: Str, text: Str, options: DecodeOptions) -> Outcome {
   known = read_targets(options.targets)
   target = find_target(known, name)
   stamp = stamps.parse(target, text)
-  file = options.history else return print_decoded(
-    decoding.decode(target, stamp),
-    "{name}: no version has the stamp {text}",
-  )
-
-  releases = read_history(file, known)
-  check_not_empty(releases)
-  shipped = decoding.shipped_with(target, stamp, releases)
-  print_decoded(shipped, "{name}: no release in the history shipped as {text}")
+  if options.history is some(file) {
+    releases = read_history(file, known)
+    check_not_empty(releases)
+    shipped = decoding.shipped_with(target, stamp, releases)
+    print_decoded(shipped, if_none: "{name}: no release in the history shipped as {text}")
+  } else {
+    patterns = decoding.decode(target, stamp)
+    print_decoded(patterns, if_none: "{name}: no version has the stamp {text}")
+  }
 }
 
 fn print_decoded<T: Shown>(found: [T], if_none: Str) -> Outcome {
