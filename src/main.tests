@@ -13,11 +13,19 @@ const store_target = `store {major:8b}.{minor:8b}.{patch:16b}.0 prereleases=skip
 const t_target = `t {major:2d}{minor:2d}{patch:2d}`
 const ios_target = `ios {major:2d}.{minor:2d}.{patch:2d}`
 
-fn with_tool(scene: fn()) {
+// Runs a scene on a machine that has just the files `targets` and `history`.
+fn with_files(roster: [u8], past: [u8], scene: fn()) {
   scenarios.run(main, autostart: false, () => {
-    write_file("targets", example_targets)
-    write_file("three", concat([example_targets, store_target]))
-    write_file("history", example_history)
+    write_file("targets", roster)
+    write_file("history", past)
+    scene()
+  })
+}
+
+// The two files are those in examples/. `with_store` has the same targets, and then store_target.
+fn with_examples(scene: fn()) {
+  with_files(example_targets, example_history, () => {
+    write_file("with_store", concat([example_targets, store_target]))
     scene()
   })
 }
@@ -33,7 +41,7 @@ fn unusable(message: Str) -> CommandResult {
 }
 
 test "explain shows a version's parts" with scenarios {
-  with_tool(() => {
+  with_examples(() => {
     expect run_command("explain v4.2.0")
       == printed("4.2.0 is a final release\n  major  4\n  minor  2\n  patch  0")
     expect run_command("explain 4.2.0-rc.3+b7") == printed("""
@@ -50,7 +58,7 @@ test "explain shows a version's parts" with scenarios {
 }
 
 test "bump prints the next version" with scenarios {
-  with_tool(() => {
+  with_examples(() => {
     expect run_command("bump pre 4.2.0-rc.3") == printed("4.2.0-rc.4")
     expect run_command("bump minor 4.2.0 --stage beta") == printed("4.3.0-beta.1")
     expect run_command("bump minor 4.2.7-rc.3+b1 --stage beta") == printed("4.3.0-beta.1")
@@ -62,7 +70,7 @@ test "bump prints the next version" with scenarios {
 }
 
 test "bump keeps a joined prerelease's style" with scenarios {
-  with_tool(() => {
+  with_examples(() => {
     expect run_command("bump pre v4.2.0-rc3+b7") == printed("4.2.0-rc4")
     expect run_command("bump pre 4.2.0-rc07 --stage rc") == printed("4.2.0-rc08")
     expect run_command("bump pre 4.2.0-beta19") == printed("4.2.0-beta20")
@@ -80,7 +88,7 @@ test "bump keeps a joined prerelease's style" with scenarios {
 
 test "a target ranks each joined word as a stage of its own" with scenarios {
   template = `{major:0..209}{minor:2d}{patch:2d}{stage:1d}{number:2d}`
-  with_tool(() => {
+  with_examples(() => {
     write_file("joined", "android {template} rc1=1 rc2=2 rc3=3 final=9")
     expect run_command("translate 4.2.0-rc3 -t joined") == printed("android=40200300")
     expect run_command("translate 4.2.0-rc4 -t joined")
@@ -91,7 +99,7 @@ test "a target ranks each joined word as a stage of its own" with scenarios {
 }
 
 test "explain shows how each target stamps a version, or why it can't" with scenarios {
-  with_tool(() => {
+  with_examples(() => {
     expect run_command("explain 4.100.0 -t targets") == printed("""
       4.100.0 is a final release
         major  4
@@ -115,7 +123,7 @@ test "explain says which targets skip or refuse a prerelease, and leaves out a r
     with scenarios {
   android = `android {major:0..209}{minor:2d}{patch:2d}{stage:1d}{number:2d} rc=3 final=9`
   plain = `plain {major:2d}.{minor:2d}`
-  with_tool(() => {
+  with_examples(() => {
     write_file("targets", [android, "gone retired", store_target, plain].join("\n"))
     expect run_command("explain v4.2.0-rc.3+b7 -t targets") == printed("""
       4.2.0-rc.3+b7 is a prerelease
@@ -141,7 +149,7 @@ test "explain says which targets skip or refuse a prerelease, and leaves out a r
 }
 
 test "translate prints every target's stamp, or none" with scenarios {
-  with_tool(() => {
+  with_examples(() => {
     expect run_command("translate 4.2.0-rc.3 -t targets")
       == printed("windows=4.2.0.3003\nandroid=40200303")
     expect run_command("translate 4.100.0 -t targets --only windows") == printed("4.100.0.9000")
@@ -159,7 +167,7 @@ test "translate packs bits, ranges and fixed digits" with scenarios {
     `mixed 1{major:8b}`,
     `months {major:1d}{minor:0..11}`,
   ]
-  with_tool(() => {
+  with_examples(() => {
     write_file("targets", targets.join("\n"))
     expect run_command("translate 4.2.1+b9 -t targets")
       == printed("bits=262657\nfixed=104.205\nmixed=260\nmonths=50")
@@ -167,7 +175,7 @@ test "translate packs bits, ranges and fixed digits" with scenarios {
 }
 
 test "a template that could pass its max stops even a version that wouldn't" with scenarios {
-  with_tool(() => {
+  with_examples(() => {
     write_file("targets", `android {major:0..210}{minor:7d} max=2100000000`)
     expect run_command("translate 1.0.0 -t targets") == unusable(
       "targets:1: a number can reach 2109999999, above max=2100000000, so narrow a field"
@@ -176,7 +184,7 @@ test "a template that could pass its max stops even a version that wouldn't" wit
 }
 
 test "targets that can't be used are reported" with scenarios {
-  with_tool(() => {
+  with_examples(() => {
     write_file("empty", "# Nothing yet\n")
     write_file("bad", "\nios\n")
     expect run_command("translate 1.0.0 -t empty") == unusable("empty has no targets")
@@ -188,7 +196,7 @@ test "targets that can't be used are reported" with scenarios {
 }
 
 test "decode prints the versions that have a stamp" with scenarios {
-  with_tool(() => {
+  with_examples(() => {
     expect run_command("decode android 40200303 -t targets") == printed("4.2.0-rc.3")
     expect run_command("decode windows 4.2.0.3000 -t targets") == printed("4.2.0-rc\n4.2.0-rc.0")
     expect run_command("decode android 40200503 -t targets")
@@ -200,7 +208,7 @@ test "decode prints the versions that have a stamp" with scenarios {
 }
 
 test "decode prints every stage that shares a rank" with scenarios {
-  with_tool(() => {
+  with_examples(() => {
     write_file("shared", `t {major:1d}{stage:1d} a=1 b=1 c=2 final=3`)
     expect run_command("decode t 41 -t shared") == printed("4.x.x-a\n4.x.x-a.x\n4.x.x-b\n4.x.x-b.x")
 
@@ -215,7 +223,7 @@ fn decode_in(past: Str, stamp: Str) -> CommandResult {
 }
 
 test "with a history, decode names the releases that shipped with the stamp" with scenarios {
-  with_tool(() => {
+  with_examples(() => {
     expect run_command("decode android 390 -t targets") == printed("0.0.0-rc.90")
     expect run_command("decode android 390 -t targets --history history") == printed("3.9.0")
     expect decode_in("3.9.0 android=0390\n4.0.0\n", each("390", "00390")) == printed("3.9.0")
@@ -229,7 +237,7 @@ test "with a history, decode names the releases that shipped with the stamp" wit
 }
 
 test "decode stops at a history that's missing, empty or damaged" with scenarios {
-  with_tool(() => {
+  with_examples(() => {
     expect run_command("decode android 390 -t targets --history gone")
       == unusable(`"gone": no such file or folder`)
     expect decode_in("# no tags\n", "390") == unusable("the history has no releases")
@@ -239,7 +247,7 @@ test "decode stops at a history that's missing, empty or damaged" with scenarios
 }
 
 test "approve prints the stamps only if every target's keeps its order" with scenarios {
-  with_tool(() => {
+  with_examples(() => {
     expect run_command("approve 4.2.0-rc.3 history -t targets")
       == printed("windows=4.2.0.3003\nandroid=40200303")
     expect run_command("approve 4.1.1 - -t targets", input: "v4.1.0 android=40101950")
@@ -250,7 +258,7 @@ test "approve prints the stamps only if every target's keeps its order" with sce
 }
 
 test "an option that's given twice is refused, so that no target is passed over" with scenarios {
-  with_tool(() => {
+  with_examples(() => {
     past = "4.1.0 android=40101950"
     expect run_command("approve 4.1.1 - -t targets --only android --only windows", input: past)
       == unusable("--only was given twice (see --help)")
@@ -262,14 +270,14 @@ test "an option that's given twice is refused, so that no target is passed over"
 }
 
 test "approve stops at a damaged history" with scenarios {
-  with_tool(() => {
+  with_examples(() => {
     expect run_command("approve 1.0.0 - -t targets", input: "0.9.0\nnightly")
       == unusable("-:2: 'nightly' isn't a version: it has to start with three numbers, as in 4.2.0")
   })
 }
 
 test "approve and audit stop at a history with no entries" with scenarios {
-  with_tool(() => {
+  with_examples(() => {
     for past in ["", "# no tags\n", "\u{feff} \r\n\n"] {
       expect run_command("approve 2.0.0 - -t targets", input: past)
         == unusable("the history has no releases, so pass --first if this is the first")
@@ -280,7 +288,7 @@ test "approve and audit stop at a history with no entries" with scenarios {
 }
 
 test "--first accepts an empty history, and no other" with scenarios {
-  with_tool(() => {
+  with_examples(() => {
     write_file("new", "# Nothing has shipped yet.\n\n")
     expect run_command("approve 1.0.0 new -t targets --first")
       == printed("windows=1.0.0.9000\nandroid=10000900")
@@ -295,7 +303,7 @@ test "--first accepts an empty history, and no other" with scenarios {
 }
 
 test "a comment doesn't hide the releases after a carriage return" with scenarios {
-  with_tool(() => {
+  with_examples(() => {
     expect run_command("approve 2.0.0 - -t targets --only android", input: "1.0.0 # first\r2.0.0\r")
       == refused(["android: 2.0.0 has already shipped, as 20000900"])
   })
@@ -322,14 +330,14 @@ test "audit reports collisions, reversed pairs and room" with scenarios {
       stage       9        9  6 ranks
       number     99       12       87  4.2.0-beta.12
     """
-  with_tool(() => {
+  with_examples(() => {
     expect run_command("audit history -t targets")
       == CommandResult { exit_code: 1, stdout: "{report}\n" }
   })
 }
 
 test "audit passes a sound history, and fails one with a release that has no stamp" with scenarios {
-  with_tool(() => {
+  with_examples(() => {
     expect run_command("audit - -t targets", input: "2.0.0\n1.0.0+a\n1.0.0+b").exit_code == 0
 
     overflowed = run_command("audit - -t targets", input: "1.100.0")
@@ -347,7 +355,7 @@ fn faulted(report: Str) -> CommandResult { CommandResult { exit_code: 1, stdout:
 
 test "audit orders stages by their spelling, whatever their ranks" with scenarios {
   template = `{major:1d}.{minor:1d}.{patch:1d}.{stage:1d}{number:1d}`
-  with_tool(() => {
+  with_examples(() => {
     write_file("targets", "t {template} dev=0 alpha=1 final=3")
     expect run_command("audit - -t targets", input: "1.0.0-dev.1\n1.0.0-alpha.1\n1.0.0\n")
       == faulted("""
@@ -364,7 +372,7 @@ test "audit orders stages by their spelling, whatever their ranks" with scenario
 }
 
 test "audit fails if a recorded stamp blocks the next version" with scenarios {
-  with_tool(() => {
+  with_examples(() => {
     past = "4.1.1 android=2024070101\n4.1.0 android=2024061501\n5.0.0 android=-\n"
     expect audit_for("android", past) == faulted("""
       android: 2 releases, 0 collisions, 0 reversed pairs, 0 refused
@@ -380,7 +388,7 @@ test "audit fails if a recorded stamp blocks the next version" with scenarios {
 }
 
 test "audit looks to the next minor if the template refuses the next patch" with scenarios {
-  with_tool(() => {
+  with_examples(() => {
     expect audit_for("android", "4.1.99 android=2024070101\n") == faulted("""
       android: 1 release, 0 collisions, 0 reversed pairs, 0 refused
         blocked: the next version, 4.2.0, would be 40200900, which isn't above 2024070101, recorded for 4.1.99
@@ -395,7 +403,7 @@ test "audit looks to the next minor if the template refuses the next patch" with
 }
 
 test "audit fails if no later version fits the template" with scenarios {
-  with_tool(() => {
+  with_examples(() => {
     write_file("targets", t_target)
     expect audit_for("t", "2027.1.0+b2 t=20270100\n2028.0.0 t=-\n") == faulted("""
       t: 1 release, 0 collisions, 0 reversed pairs, 0 refused
@@ -411,7 +419,7 @@ test "audit fails if no later version fits the template" with scenarios {
 }
 
 test "a later version fits if it has a stamp, even one that couldn't be approved" with scenarios {
-  with_tool(() => {
+  with_examples(() => {
     write_file("targets", `t {major:2d}{minor:2d}`)
     expect run_command("audit - -t targets", input: "99.99.0\n") == printed("""
       t: 1 release, 0 collisions, 0 reversed pairs, 0 refused
@@ -425,7 +433,7 @@ test "a later version fits if it has a stamp, even one that couldn't be approved
 }
 
 test "audit refuses a recorded stamp above the max, in the history's order" with scenarios {
-  with_tool(() => {
+  with_examples(() => {
     past = "1.1.0 windows=1.1.0.65536\n1.0.0-dev.1\n1.0.0 windows=1.0.0.65535\n1.2.0\n"
     expect audit_for("windows", past) == faulted("""
       windows: 4 releases, 0 collisions, 0 reversed pairs, 2 refused
@@ -442,7 +450,7 @@ test "audit refuses a recorded stamp above the max, in the history's order" with
 }
 
 test "a stamp above the max is still compared with the others" with scenarios {
-  with_tool(() => {
+  with_examples(() => {
     past = "1.0.0 android=9100000000\n1.1.0\n"
     expect audit_for("android", past).stdout.cut_text("\n  field").0 == """
       android: 2 releases, 0 collisions, 1 reversed pair, 1 refused
@@ -466,7 +474,7 @@ test "audit counts releases, and reports the lines that share a stamp once" with
     4.1.0-rc.1
     4.1.0-rc.1+again android=40100900
     """
-  with_tool(() => {
+  with_examples(() => {
     expect audit_for("android", "4.1.0-rc\n4.1.0-rc.0\n4.1.0-rc.0").stdout.lines()[0]
       == "android: 2 releases, 1 collision, 0 reversed pairs, 0 refused"
     expect audit_for("android", past) == faulted("""
@@ -484,7 +492,7 @@ test "audit counts releases, and reports the lines that share a stamp once" with
 }
 
 test "a rebuild with another stamp is the same release, and no fault" with scenarios {
-  with_tool(() => {
+  with_examples(() => {
     expect audit_for("android", "4.0.0\n4.1.0+a\n4.1.0+b android=40100901\n") == printed("""
       android: 2 releases, 0 collisions, 0 reversed pairs, 0 refused
         field   limit  highest     left  set by
@@ -499,26 +507,26 @@ test "a rebuild with another stamp is the same release, and no fault" with scena
 
 test "a target that skips a prerelease raises no objection, unless all of them skip it"
     with scenarios {
-  with_tool(() => {
+  with_examples(() => {
     write_file("past", "4.2.0-rc.3 windows=- android=- store=9.0.0.0\n256.0.0 windows=- android=-")
-    for command in ["translate 4.2.0-rc.3 -t three", "approve 4.2.0-rc.3 past -t three"] {
+    for command in ["translate 4.2.0-rc.3 -t with_store", "approve 4.2.0-rc.3 past -t with_store"] {
       expect run_command(command) == printed("windows=4.2.0.3003\nandroid=40200303\nstore=-")
       expect run_command("{command} --only store")
         == refused(["store: skips prereleases, so 4.2.0-rc.3 has no stamp"])
     }
 
-    expect run_command("translate 256.0.0-rc.1 -t three")
+    expect run_command("translate 256.0.0-rc.1 -t with_store")
       == refused(["android: major 256 is above its field's limit of 209"])
-    expect run_command("explain 4.2.0-x.y.z -t three").stdout
+    expect run_command("explain 4.2.0-x.y.z -t with_store").stdout
       .ends_with("\n\nstore: skips prereleases\n")
   })
 }
 
 test "skipping passes over no final release, and no recorded stamp" with scenarios {
-  with_tool(() => {
-    expect run_command("explain 4.2.0+b-1 -t three").stdout.contains("\nstore: 4.2.0.0\n")
+  with_examples(() => {
+    expect run_command("explain 4.2.0+b-1 -t with_store").stdout.contains("\nstore: 4.2.0.0\n")
 
-    command = "approve 4.2.0 - -t three --only store"
+    command = "approve 4.2.0 - -t with_store --only store"
     expect run_command(command, input: "4.2.0-rc.1") == printed("4.2.0.0")
     expect run_command(command, input: "4.2.0-rc.1 store=4.2.0.0")
       == refused(["store: 4.2.0.0 isn't above 4.2.0.0, from the earlier 4.2.0-rc.1"])
@@ -528,23 +536,23 @@ test "skipping passes over no final release, and no recorded stamp" with scenari
 }
 
 test "record adds a line for each approval, with every target" with scenarios {
-  with_tool(() => {
+  with_examples(() => {
     past = "4.1.0\n4.2.0-beta.1 store=4.1.900.0\n4.2.0-rc.2  # no line end"
     write_file("past", past)
-    expect run_command("record v4.2.0-rc.3+b7 past -t three")
+    expect run_command("record v4.2.0-rc.3+b7 past -t with_store")
       == printed("windows=4.2.0.3003\nandroid=40200303\nstore=-")
-    expect run_command("record 4.2.0-rc.3+b8 past -t three") == refused([
+    expect run_command("record 4.2.0-rc.3+b8 past -t with_store") == refused([
       "windows: 4.2.0-rc.3+b7 has already shipped, as 4.2.0.3003",
       "android: 4.2.0-rc.3+b7 has already shipped, as 40200303",
     ])
-    expect run_command("record 4.2.0 past -t three --only android") == printed("40200900")
+    expect run_command("record 4.2.0 past -t with_store --only android") == printed("40200900")
     expect read_file("past") == """
       {past}
       4.2.0-rc.3+b7 windows=4.2.0.3003 android=40200303 store=-
       4.2.0 windows=- android=40200900 store=-
 
       """
-    expect run_command("audit past -t three") == printed("""
+    expect run_command("audit past -t with_store") == printed("""
       windows: 4 releases, 0 collisions, 0 reversed pairs, 0 refused
         field   limit  highest     left  set by
         major   65535        4    65531  4.1.0
@@ -567,20 +575,21 @@ test "record adds a line for each approval, with every target" with scenarios {
         minor    255        2    253  4.2.0-beta.1
         patch  65535        0  65535
       """)
-    expect run_command("record 4.2.0 past -t three --only store") == printed("4.2.0.0")
+    expect run_command("record 4.2.0 past -t with_store --only store") == printed("4.2.0.0")
   })
 }
 
 test "record creates a history only with --first, and only on approval" with scenarios {
-  with_tool(() => {
-    expect run_command("record 1.0.0 new -t three") == unusable(`"new": no such file or folder`)
-    expect run_command("approve 1.0.0 new -t three --first")
+  with_examples(() => {
+    expect run_command("record 1.0.0 new -t with_store")
       == unusable(`"new": no such file or folder`)
-    expect run_command("record 1.100.0 new -t three --first")
+    expect run_command("approve 1.0.0 new -t with_store --first")
+      == unusable(`"new": no such file or folder`)
+    expect run_command("record 1.100.0 new -t with_store --first")
       == refused(["android: minor 100 is above its field's limit of 99"])
     expect read_file("new") is none
 
-    expect run_command("record 1.0.0 new -t three --first")
+    expect run_command("record 1.0.0 new -t with_store --first")
       == printed("windows=1.0.0.9000\nandroid=10000900\nstore=1.0.0.0")
     expect read_file("new") == "1.0.0 windows=1.0.0.9000 android=10000900 store=1.0.0.0\n"
   })
@@ -591,7 +600,7 @@ const cyrillic_line: List<u8> =
   concat(["1.0.0 # ", [0xc1, 0xc5, 0xc7, ' ', 0xc1, 0xc0, 0xc3, 0xce, 0xc2, 0x85]])
 
 test "record doesn't write into a comment that ends with the bytes of U+0085" with scenarios {
-  with_tool(() => {
+  with_examples(() => {
     write_file("targets", t_target)
     write_file("past", cyrillic_line)
     expect run_command("record 1.1.0 past -t targets") == printed("t=10100")
@@ -600,7 +609,7 @@ test "record doesn't write into a comment that ends with the bytes of U+0085" wi
 }
 
 test "a bad line that may be the rest of a comment says to save the file as UTF-8" with scenarios {
-  with_tool(() => {
+  with_examples(() => {
     write_file("past", each(concat([cyrillic_line, " ok"]), concat(["1.0.0 # done\u{85} ok\n"])))
     command = each(
       "approve 1.1.0 past",
@@ -617,13 +626,13 @@ test "a bad line that may be the rest of a comment says to save the file as UTF-
 }
 
 test "record leaves alone a history that it can't use" with scenarios {
-  with_tool(() => {
+  with_examples(() => {
     for (past, flag) in [("# None yet", ""), ("1.0.0", " --first"), ("1.0.0\nnightly", "")] {
       write_file("past", past)
-      recorded = run_command("record 2.0.0 past -t three{flag}")
+      recorded = run_command("record 2.0.0 past -t with_store{flag}")
       expect recorded.exit_code == 2 and read_file("past") == past
-      expect recorded == run_command("approve 2.0.0 past -t three{flag}")
-      expect run_command("record 2.0.0 - -t three{flag}", input: past)
+      expect recorded == run_command("approve 2.0.0 past -t with_store{flag}")
+      expect run_command("record 2.0.0 - -t with_store{flag}", input: past)
         == unusable("record needs a file to add to, and not -")
     }
   })
@@ -637,34 +646,35 @@ test "freeze rewrites a file, or prints what's piped in" with scenarios {
     + "4.1.0-rc.0 windows=4.1.0.3000 android=40100300 store=-#again\n"
     + "  4.1.0+b2 android=40101950 windows=4.1.0.9000 store=4.1.0.0  # by hand\n"
     + "4.1.1 windows=4.1.1.9000 android=40101900 store=4.1.1.0"
-  with_tool(() => {
-    expect run_command("freeze - -t three", input: past) == CommandResult { stdout: frozen }
+  with_examples(() => {
+    expect run_command("freeze - -t with_store", input: past) == CommandResult { stdout: frozen }
     write_file("past", past)
-    expect run_command("freeze past -t three") == CommandResult {} and read_file("past") == frozen
+    expect run_command("freeze past -t with_store") == CommandResult {}
+      and read_file("past") == frozen
   })
 }
 
 test "freeze needs a stamp for each chosen target, and for no other" with scenarios {
-  with_tool(() => {
+  with_examples(() => {
     past = "4.0.0\n4.0.100\n4.1.0\n"
     write_file("past", past)
     for source in ["past", "-"] {
-      expect run_command("freeze {source} -t three", input: past)
+      expect run_command("freeze {source} -t with_store", input: past)
         == refused(["android: can't freeze 4.0.100, as patch 100 is above its field's limit of 99"])
     }
 
     expect read_file("past") == past
-    expect run_command("freeze past -t three --only store") == CommandResult {}
+    expect run_command("freeze past -t with_store --only store") == CommandResult {}
     expect read_file("past")
       == "4.0.0 store=4.0.0.0\n4.0.100 store=4.0.100.0\n4.1.0 store=4.1.0.0\n"
   })
 }
 
 test "freeze leaves alone a history that it can't use" with scenarios {
-  with_tool(() => {
-    expect run_command("freeze gone -t three") == unusable(`"gone": no such file or folder`)
+  with_examples(() => {
+    expect run_command("freeze gone -t with_store") == unusable(`"gone": no such file or folder`)
     expect read_file("gone") is none
-    expect run_command("freeze - -t three") == unusable("the history has no releases")
+    expect run_command("freeze - -t with_store") == unusable("the history has no releases")
     for (past, message) in [
       ("# None yet\n", "the history has no releases"),
       (
@@ -673,13 +683,14 @@ test "freeze leaves alone a history that it can't use" with scenarios {
       ),
     ] {
       write_file("past", past)
-      expect run_command("freeze past -t three") == unusable(message) and read_file("past") == past
+      expect run_command("freeze past -t with_store") == unusable(message)
+        and read_file("past") == past
     }
   })
 }
 
 test "an old release can be recorded on a new target, once it's marked unshipped" with scenarios {
-  with_tool(() => {
+  with_examples(() => {
     write_file("targets", t_target)
     expect run_command("record 1.0.0 past -t targets --first") == printed("t=10000")
     expect run_command("record 1.1.0 past -t targets") == printed("t=10100")
@@ -696,7 +707,7 @@ test "--unshipped marks each entry that doesn't mention the target, even one tha
     with scenarios {
   past = "v1.0.0  # first\r\n1.0.100 t=10099\n1.1.0 t=10100\n1.2.0 ios=1.2.0"
   marked = "v1.0.0 ios=-  # first\r\n1.0.100 t=10099 ios=-\n1.1.0 t=10100 ios=-\n1.2.0 ios=1.2.0"
-  with_tool(() => {
+  with_examples(() => {
     write_file("targets", "{t_target}\n{ios_target}")
     expect run_command("freeze - -t targets --only ios --unshipped", input: past)
       == CommandResult { stdout: marked }
@@ -711,7 +722,7 @@ test "--unshipped marks each entry that doesn't mention the target, even one tha
 test "what a history says of a retired target is kept and ignored" with scenarios {
   value = each("1.0", "-", "", "v=1/é")
   past = "0.9.0 gone=-\n1.0.0 t=10000 gone={value}\n"
-  with_tool(() => {
+  with_examples(() => {
     write_file("targets", "gone retired  # since 1.0.0\n{t_target}")
     write_file("past", past)
     expect run_command("approve 1.1.0 past -t targets --only t") == printed("10100")
@@ -722,7 +733,7 @@ test "what a history says of a retired target is kept and ignored" with scenario
 }
 
 test "a retired target can't be chosen, or be all that there is" with scenarios {
-  with_tool(() => {
+  with_examples(() => {
     write_file("targets", "gone retired\n{t_target}")
     write_file("none", "gone retired\nold retired")
     write_file("past", "1.0.0 gone=1")
@@ -746,7 +757,7 @@ test "a retired target can't be chosen, or be all that there is" with scenarios 
 }
 
 test "an unknown name in a history stops the command, and suggests retiring it" with scenarios {
-  with_tool(() => {
+  with_examples(() => {
     write_file("targets", "old retired\n{t_target}")
     expect run_command("approve 1.1.0 - -t targets", input: "1.0.0 t=10000 gone=1.0\n") == unusable(
       "-:1: no target is named 'gone', so if it was dropped, add 'gone retired' to the targets"
@@ -756,30 +767,30 @@ test "an unknown name in a history stops the command, and suggests retiring it" 
 
 // The commands that write.
 table Writer | command: Str {
-  everywhere | "record 4.2.0 history -t three"
-  one_target | "record 4.2.0+b history -t three --only android"
-  later      | "record 4.3.0 history -t three"
-  first      | "record 1.0.0 new -t three --first"
-  freeze_all | "freeze history -t three"
-  freeze_one | "freeze history -t three --only store"
-  unshipped  | "freeze history -t three --only store --unshipped"
+  everywhere | "record 4.2.0 history -t with_store"
+  one_target | "record 4.2.0+b history -t with_store --only android"
+  later      | "record 4.3.0 history -t with_store"
+  first      | "record 1.0.0 new -t with_store --first"
+  freeze_all | "freeze history -t with_store"
+  freeze_one | "freeze history -t with_store --only store"
+  unshipped  | "freeze history -t with_store --only store --unshipped"
 }
 
 test "two commands at once act as if one ran after the other" (first: Writer, second: Writer)
     with scenarios {
   set_time_limit(120s)
-  with_tool(() => check_concurrent(first.command, second.command))
+  with_examples(() => check_concurrent(first.command, second.command))
 }
 
 test "a crash leaves the old history or the new" (writer: Writer) with scenarios {
   set_time_limit(120s)
-  with_tool(() => check_all_or_nothing(writer.command))
+  with_examples(() => check_all_or_nothing(writer.command))
 }
 
 test "a failure to save prints no stamps, and leaves the history as it was" with scenarios {
   writer = each(Writer.all)
   fault = each(scenarios.DiskFault.full, :error, :error_after(0))
-  with_tool(() => {
+  with_examples(() => {
     scenarios.set_disk_fault(fault)
     failed = run_command(writer.command)
     scenarios.set_disk_fault(:ok)
@@ -791,7 +802,7 @@ test "a failure to save prints no stamps, and leaves the history as it was" with
 test "a save that fails after the file has been replaced says so, and prints no stamps"
     with scenarios {
   writer = each(Writer.all)
-  with_tool(() => {
+  with_examples(() => {
     scenarios.set_disk_fault(:error_after(1))
     failed = run_command(writer.command)
     scenarios.set_disk_fault(:ok)
@@ -802,11 +813,7 @@ test "a save that fails after the file has been replaced says so, and prints no 
 }
 
 fn in_world(world: World, scene: fn()) {
-  scenarios.run(main, autostart: false, () => {
-    write_file("targets", world.targets_file())
-    write_file("history", world.history_file())
-    scene()
-  })
+  with_files(world.targets_file(), world.history_file(), scene)
 }
 
 // Runs a command for both of a world's targets and for each alone. A stamp is none if it's refused.
@@ -837,8 +844,7 @@ test "translate and approve agree with the model" (world: World, new: SmallVersi
     translated = world.targets.map(target => target.stamp(new))
     expect_stamps("translate {new.written()}", translated, skips)
     approved = [0, 1].map(at => world.approved_stamp(at, new))
-    flag = if world.lines.is_empty() { " --first" } else { "" }
-    expect_stamps("approve {new.written()} history{flag}", approved, skips)
+    expect_stamps("approve {new.written()} history{world.first_flag()}", approved, skips)
   })
 }
 
@@ -848,8 +854,7 @@ test "record answers as approve does, and its line reads back as just those stam
   only: Bit?,
 ) with scenarios {
   in_world(world, () => {
-    var arguments = "{new.written()} history -t targets"
-    if world.lines.is_empty() { arguments += " --first" }
+    var arguments = "{new.written()} history -t targets{world.first_flag()}"
     if only is some(at) { arguments += " --only {target_names[at]}" }
     approved = run_command("approve {arguments}")
     expect run_command("record {arguments}") == approved
@@ -917,8 +922,7 @@ test "after --unshipped, a target has had just the releases that are recorded fo
 
     skips = world.targets.map(target => target.skips(new))
     approved = [0, 1].map(asked => world.with_unshipped(at).approved_stamp(asked, new))
-    flag = if world.lines.is_empty() { " --first" } else { "" }
-    expect_stamps("approve {new.written()} history{flag}", approved, skips)
+    expect_stamps("approve {new.written()} history{world.first_flag()}", approved, skips)
   })
 }
 

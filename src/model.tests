@@ -143,6 +143,11 @@ pub fn World.history_file(self) -> Text {
   text
 }
 
+// What has to be added to a command for it to approve anything against this history.
+pub fn World.first_flag(self) -> Text {
+  if @lines.is_empty() { " --first" } else { "" }
+}
+
 // Returns none if a stamp that's needed is refused.
 pub fn World.frozen_file(self, only: Bit?) -> Text? {
   var text = ""
