@@ -273,7 +273,7 @@ fn run_command_line() -> u8 {
   run(command).exit_code
 }
 
-fn main() -> u8 {
+pub fn main() -> u8 {
   run_command_line() catch e {
     complain("{e}")
     Outcome.unusable.exit_code
