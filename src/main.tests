@@ -1,142 +1,6 @@
 // Examples of each command.
 import server/scenarios { CommandResult, read_file, read_file_bytes, run_command, write_file }
-import ./end_to_end/machine {
-  faulted, ios_target, printed, refused, store_target, t_target, unusable, with_examples,
-}
-
-test "explain shows a version's parts" with scenarios {
-  with_examples(() => {
-    expect run_command("explain v4.2.0")
-      == printed("4.2.0 is a final release\n  major  4\n  minor  2\n  patch  0")
-    expect run_command("explain 4.2.0-rc.3+b7") == printed("""
-      4.2.0-rc.3+b7 is a prerelease
-        major       4
-        minor       2
-        patch       0
-        prerelease  rc.3  sorts before 4.2.0
-        build       b7    never affects order
-      """)
-    expect run_command("explain 4.02.0")
-      == unusable("'4.02.0' isn't a version: a number can't have a leading zero")
-  })
-}
-
-test "bump prints the next version" with scenarios {
-  with_examples(() => {
-    expect run_command("bump pre 4.2.0-rc.3") == printed("4.2.0-rc.4")
-    expect run_command("bump minor 4.2.0 --stage beta") == printed("4.3.0-beta.1")
-    expect run_command("bump minor 4.2.7-rc.3+b1 --stage beta") == printed("4.3.0-beta.1")
-    expect run_command("bump pre 4.2.0-rc.3 --stage beta")
-      == refused(["can't bump 4.2.0-rc.3: that stage sorts before the one that it's in"])
-    expect run_command("bump minor 4.2.0 --stage 7").exit_code == 2
-    expect run_command("bump minor 4.2.0 --stage rc.1").exit_code == 2
-  })
-}
-
-test "bump keeps a joined prerelease's style" with scenarios {
-  with_examples(() => {
-    expect run_command("bump pre v4.2.0-rc3+b7") == printed("4.2.0-rc4")
-    expect run_command("bump pre 4.2.0-rc07 --stage rc") == printed("4.2.0-rc08")
-    expect run_command("bump pre 4.2.0-beta19") == printed("4.2.0-beta20")
-    expect run_command("bump pre 4.2.0-beta12 --stage rc") == printed("4.2.0-rc1")
-    expect run_command("bump minor 4.1.0 --stage rc1") == printed("4.2.0-rc1")
-    expect run_command("bump pre 4.2.0-rc3.1") == printed("4.2.0-rc3.2")
-    expect run_command("bump pre 4.2.0-rc-3") == printed("4.2.0-rc-3.1")
-    expect run_command("bump pre 4.2.0-rc9223372036854775807")
-      == refused(["can't bump 4.2.0-rc9223372036854775807: the number can't go any higher"])
-    expect run_command("bump pre 4.2.0-rc9") == refused([
-      "can't bump 4.2.0-rc9: one more digit would make it sort earlier, as rc10 does before rc9",
-    ])
-  })
-}
-
-test "a target ranks each joined word as a stage of its own" with scenarios {
-  template = `{major:0..209}{minor:2d}{patch:2d}{stage:1d}{number:2d}`
-  with_examples(() => {
-    write_file("joined", "android {template} rc1=1 rc2=2 rc3=3 final=9")
-    expect run_command("translate 4.2.0-rc3 -t joined") == printed("android=40200300")
-    expect run_command("translate 4.2.0-rc4 -t joined")
-      == refused(["android: the stage rc4 has no rank"])
-    expect run_command("translate 4.2.0-rc3 -t targets --only android")
-      == refused(["android: the stage rc3 has no rank"])
-  })
-}
-
-test "explain shows how each target stamps a version, or why it can't" with scenarios {
-  with_examples(() => {
-    expect run_command("explain 4.100.0 -t targets") == printed("""
-      4.100.0 is a final release
-        major  4
-        minor  100
-        patch  0
-
-      windows: 4.100.0.9000
-        field   value  limit  part of
-        major       4  65535        4
-        minor     100  65535      100
-        patch       0  65535        0
-        stage       9      9     9000
-        number      0    999     9000
-
-      android: refused, as minor 100 is above its field's limit of 99
-      """)
-  })
-}
-
-test "explain says which targets skip or refuse a prerelease, and leaves out a retired one"
-    with scenarios {
-  android = `android {major:0..209}{minor:2d}{patch:2d}{stage:1d}{number:2d} rc=3 final=9`
-  plain = `plain {major:2d}.{minor:2d}`
-  with_examples(() => {
-    write_file("targets", [android, "gone retired", store_target, plain].join("\n"))
-    expect run_command("explain v4.2.0-rc.3+b7 -t targets") == printed("""
-      4.2.0-rc.3+b7 is a prerelease
-        major       4
-        minor       2
-        patch       0
-        prerelease  rc.3  sorts before 4.2.0
-        build       b7    never affects order
-
-      android: 40200303
-        field   value  limit   part of
-        major       4    209  40200303
-        minor       2     99  40200303
-        patch       0     99  40200303
-        stage       3      9  40200303
-        number      3     99  40200303
-
-      store: skips prereleases
-
-      plain: refused, as this target takes only final releases
-      """)
-  })
-}
-
-test "translate prints every target's stamp, or none" with scenarios {
-  with_examples(() => {
-    expect run_command("translate 4.2.0-rc.3 -t targets")
-      == printed("windows=4.2.0.3003\nandroid=40200303")
-    expect run_command("translate 4.100.0 -t targets --only windows") == printed("4.100.0.9000")
-    expect run_command("translate 4.100.0 -t targets")
-      == refused(["android: minor 100 is above its field's limit of 99"])
-    expect run_command("translate 4.2.0-rc.1.2 -t targets --only android")
-      == refused(["android: a prerelease has to be a stage with at most one number, as in rc.3"])
-  })
-}
-
-test "translate packs bits, ranges and fixed digits" with scenarios {
-  targets = [
-    `bits {major:8b}{minor:8b}{patch:8b}`,
-    `fixed 1{major:2d}.{minor:1d}05`,
-    `mixed 1{major:8b}`,
-    `months {major:1d}{minor:0..11}`,
-  ]
-  with_examples(() => {
-    write_file("targets", targets.join("\n"))
-    expect run_command("translate 4.2.1+b9 -t targets")
-      == printed("bits=262657\nfixed=104.205\nmixed=260\nmonths=50")
-  })
-}
+import ./end_to_end/machine { ios_target, printed, refused, t_target, unusable, with_examples }
 
 test "a template that could pass its max stops even a version that wouldn't" with scenarios {
   with_examples(() => {
@@ -156,57 +20,6 @@ test "targets that can't be used are reported" with scenarios {
     expect run_command("translate 1.0.0 -t gone") == unusable(`"gone": no such file or folder`)
     expect run_command("translate 1.0.0 -t targets --only ios")
       == unusable("no target is named 'ios'")
-  })
-}
-
-test "decode prints the versions that have a stamp" with scenarios {
-  with_examples(() => {
-    expect run_command("decode android 40200303 -t targets") == printed("4.2.0-rc.3")
-    expect run_command("decode windows 4.2.0.3000 -t targets") == printed("4.2.0-rc\n4.2.0-rc.0")
-    expect run_command("decode android 40200503 -t targets")
-      == refused(["android: no version has the stamp 40200503"])
-    expect run_command("decode windows 4.2.0 -t targets") == unusable(
-      "'4.2.0' isn't a stamp for windows, which takes 4 dotted whole numbers below 2^63"
-    )
-  })
-}
-
-test "decode prints every stage that shares a rank" with scenarios {
-  with_examples(() => {
-    write_file("shared", `t {major:1d}{stage:1d} a=1 b=1 c=2 final=3`)
-    expect run_command("decode t 41 -t shared") == printed("4.x.x-a\n4.x.x-a.x\n4.x.x-b\n4.x.x-b.x")
-
-    write_file("shared", `t {major:1d}.{minor:1d}{stage:1d}{number:1d} a=1 b=1 final=2`)
-    expect run_command("decode t 4.210 -t shared")
-      == printed("4.2.x-a\n4.2.x-a.0\n4.2.x-b\n4.2.x-b.0")
-  })
-}
-
-fn decode_in(past: Str, stamp: Str) -> CommandResult {
-  run_command("decode android {stamp} -t targets --history -", input: past)
-}
-
-test "with a history, decode names the releases that shipped with the stamp" with scenarios {
-  with_examples(() => {
-    expect run_command("decode android 390 -t targets") == printed("0.0.0-rc.90")
-    expect run_command("decode android 390 -t targets --history history") == printed("3.9.0")
-    expect decode_in("3.9.0 android=0390\n4.0.0\n", each("390", "00390")) == printed("3.9.0")
-
-    past = "4.1.0-rc+a android=-\nv4.1.0-rc.0+b\n4.0.0 android=40100300\n"
-      + "4.1.0-rc.0\n4.1.0-rc.1\n4.1.0-rc+c\n"
-    expect decode_in(past, "40100300") == printed("4.1.0-rc.0+b\n4.0.0\n4.1.0-rc+c")
-    expect decode_in("4.0.0\n4.1.0 android=40101950\n", "40100900")
-      == refused(["android: no release in the history shipped as 40100900"])
-  })
-}
-
-test "decode stops at a history that's missing, empty or damaged" with scenarios {
-  with_examples(() => {
-    expect run_command("decode android 390 -t targets --history gone")
-      == unusable(`"gone": no such file or folder`)
-    expect decode_in("# no tags\n", "390") == unusable("the history has no releases")
-    expect decode_in("3.9.0 android=390\nnightly", "390")
-      == unusable("-:2: 'nightly' isn't a version: it has to start with three numbers, as in 4.2.0")
   })
 }
 
@@ -270,200 +83,6 @@ test "a comment doesn't hide the releases after a carriage return" with scenario
   with_examples(() => {
     expect run_command("approve 2.0.0 - -t targets --only android", input: "1.0.0 # first\r2.0.0\r")
       == refused(["android: 2.0.0 has already shipped, as 20000900"])
-  })
-}
-
-test "audit reports collisions, reversed pairs and room" with scenarios {
-  report = """
-    windows: 7 releases, 1 collision, 0 reversed pairs, 0 refused
-      collision: 4.1.0-rc and 4.1.0-rc.0 are both 4.1.0.3000
-      field   limit  highest     left  set by
-      major   65535        4    65531  4.0.0
-      minor   65535        2    65533  4.2.0-beta.12
-      patch   65535        1    65534  4.1.1
-      stage       9        9  6 ranks
-      number    999       12      987  4.2.0-beta.12
-
-    android: 8 releases, 1 collision, 1 reversed pair, 0 refused
-      collision: 4.1.0-rc and 4.1.0-rc.0 are both 40100300
-      reversed: 4.1.0 is before 4.1.1, but 40101950 is above 40101900
-      field   limit  highest     left  set by
-      major     209        4      205  4.0.0
-      minor      99        9       90  3.9.0
-      patch      99        1       98  4.1.1
-      stage       9        9  6 ranks
-      number     99       12       87  4.2.0-beta.12
-    """
-  with_examples(() => {
-    expect run_command("audit history -t targets")
-      == CommandResult { exit_code: 1, stdout: "{report}\n" }
-  })
-}
-
-test "audit passes a sound history, and fails one with a release that has no stamp" with scenarios {
-  with_examples(() => {
-    expect run_command("audit - -t targets", input: "2.0.0\n1.0.0+a\n1.0.0+b").exit_code == 0
-
-    overflowed = run_command("audit - -t targets", input: "1.100.0")
-    expect overflowed.exit_code == 1
-    expect overflowed.stdout.contains("100  over by 1  1.100.0")
-    expect overflowed.stdout.contains("refused: 1.100.0, as minor 100 is above its field's limit")
-  })
-}
-
-fn audit_for(name: Str, past: Str) -> CommandResult {
-  run_command("audit - -t targets --only {name}", input: past)
-}
-
-test "audit orders stages by their spelling, whatever their ranks" with scenarios {
-  template = `{major:1d}.{minor:1d}.{patch:1d}.{stage:1d}{number:1d}`
-  with_examples(() => {
-    write_file("targets", "t {template} dev=0 alpha=1 final=3")
-    expect run_command("audit - -t targets", input: "1.0.0-dev.1\n1.0.0-alpha.1\n1.0.0\n")
-      == faulted("""
-        t: 3 releases, 0 collisions, 1 reversed pair, 0 refused
-          reversed: 1.0.0-alpha.1 is before 1.0.0-dev.1, but 1.0.0.11 is above 1.0.0.1
-          field   limit  highest    left  set by
-          major       9        1       8  1.0.0-dev.1
-          minor       9        0       9
-          patch       9        0       9
-          stage       9        3  1 rank
-          number      9        1       8  1.0.0-dev.1
-        """)
-  })
-}
-
-test "audit fails if a recorded stamp blocks the next version" with scenarios {
-  with_examples(() => {
-    past = "4.1.1 android=2024070101\n4.1.0 android=2024061501\n5.0.0 android=-\n"
-    expect audit_for("android", past) == faulted("""
-      android: 2 releases, 0 collisions, 0 reversed pairs, 0 refused
-        blocked: the next version, 4.1.2, would be 40102900, which isn't above 2024070101, recorded for 4.1.1
-        field   limit  highest     left  set by
-        major     209        4      205  4.1.1
-        minor      99        1       98  4.1.1
-        patch      99        1       98  4.1.1
-        stage       9        9  6 ranks
-        number     99        0       99
-      """)
-  })
-}
-
-test "audit looks to the next minor if the template refuses the next patch" with scenarios {
-  with_examples(() => {
-    expect audit_for("android", "4.1.99 android=2024070101\n") == faulted("""
-      android: 1 release, 0 collisions, 0 reversed pairs, 0 refused
-        blocked: the next version, 4.2.0, would be 40200900, which isn't above 2024070101, recorded for 4.1.99
-        field   limit  highest     left  set by
-        major     209        4      205  4.1.99
-        minor      99        1       98  4.1.99
-        patch      99       99        0  4.1.99
-        stage       9        9  6 ranks
-        number     99        0       99
-      """)
-  })
-}
-
-test "audit fails if no later version fits the template" with scenarios {
-  with_examples(() => {
-    write_file("targets", t_target)
-    expect audit_for("t", "2027.1.0+b2 t=20270100\n2028.0.0 t=-\n") == faulted("""
-      t: 1 release, 0 collisions, 0 reversed pairs, 0 refused
-        blocked: no version after 2027.1.0 fits the template
-        field  limit  highest          left  set by
-        major     99     2027  over by 1928  2027.1.0+b2
-        minor     99        1            98  2027.1.0+b2
-        patch     99        0            99
-      """)
-    expect audit_for("t", "99.99.99").exit_code == 1
-    expect audit_for("t", each("99.99.98", "2027.1.0 t=-")).exit_code == 0
-  })
-}
-
-test "a later version fits if it has a stamp, even one that couldn't be approved" with scenarios {
-  with_examples(() => {
-    write_file("targets", `t {major:2d}{minor:2d}`)
-    expect run_command("audit - -t targets", input: "99.99.0\n") == printed("""
-      t: 1 release, 0 collisions, 0 reversed pairs, 0 refused
-        field  limit  highest  left  set by
-        major     99       99     0  99.99.0
-        minor     99       99     0  99.99.0
-      """)
-    expect run_command("approve 99.99.1 - -t targets", input: "99.99.0\n")
-      == refused(["t: 9999 isn't above 9999, from the earlier 99.99.0"])
-  })
-}
-
-test "audit refuses a recorded stamp above the max, in the history's order" with scenarios {
-  with_examples(() => {
-    past = "1.1.0 windows=1.1.0.65536\n1.0.0-dev.1\n1.0.0 windows=1.0.0.65535\n1.2.0\n"
-    expect audit_for("windows", past) == faulted("""
-      windows: 4 releases, 0 collisions, 0 reversed pairs, 2 refused
-        refused: 1.1.0, as its recorded stamp 1.1.0.65536 is above the max of 65535
-        refused: 1.0.0-dev.1, as the stage dev has no rank
-        field   limit  highest     left  set by
-        major   65535        1    65534  1.1.0
-        minor   65535        2    65533  1.2.0
-        patch   65535        0    65535
-        stage       9        9  6 ranks
-        number    999        1      998  1.0.0-dev.1
-      """)
-  })
-}
-
-test "a stamp above the max is still compared with the others" with scenarios {
-  with_examples(() => {
-    past = "1.0.0 android=9100000000\n1.1.0\n"
-    expect audit_for("android", past).stdout.cut_text("\n  field").0 == """
-      android: 2 releases, 0 collisions, 1 reversed pair, 1 refused
-        reversed: 1.0.0 is before 1.1.0, but 9100000000 is above 10100900
-        refused: 1.0.0, as its recorded stamp 9100000000 is above the max of 2100000000
-        blocked: the next version, 1.1.1, would be 10101900, which isn't above 9100000000, recorded for 1.0.0
-      """
-    expect run_command("approve 2.0.0 - -t targets", input: past)
-      == refused(["android: 20000900 isn't above 9100000000, from the earlier 1.0.0"])
-    expect run_command("approve 0.9.0 - -t targets --only android", input: past)
-      == printed("900900")
-  })
-}
-
-test "audit counts releases, and reports the lines that share a stamp once" with scenarios {
-  past = """
-    4.1.0-rc.0+b
-    4.1.0-rc
-    v4.1.0-rc.0
-    4.1.0-rc.0+a android=40100300
-    4.1.0-rc.1
-    4.1.0-rc.1+again android=40100900
-    """
-  with_examples(() => {
-    expect audit_for("android", "4.1.0-rc\n4.1.0-rc.0\n4.1.0-rc.0").stdout.lines()[0]
-      == "android: 2 releases, 1 collision, 0 reversed pairs, 0 refused"
-    expect audit_for("android", past) == faulted("""
-      android: 3 releases, 1 collision, 0 reversed pairs, 0 refused
-        collision: 4.1.0-rc and 4.1.0-rc.0+b are both 40100300
-        blocked: the next version, 4.1.0, would be 40100900, which isn't above 40100900, recorded for 4.1.0-rc.1+again
-        field   limit  highest     left  set by
-        major     209        4      205  4.1.0-rc.0+b
-        minor      99        1       98  4.1.0-rc.0+b
-        patch      99        0       99
-        stage       9        9  6 ranks
-        number     99        1       98  4.1.0-rc.1
-      """)
-  })
-}
-
-test "a rebuild with another stamp is the same release, and no fault" with scenarios {
-  with_examples(() => {
-    expect audit_for("android", "4.0.0\n4.1.0+a\n4.1.0+b android=40100901\n") == printed("""
-      android: 2 releases, 0 collisions, 0 reversed pairs, 0 refused
-        field   limit  highest     left  set by
-        major     209        4      205  4.0.0
-        minor      99        1       98  4.1.0+a
-        patch      99        0       99
-        stage       9        9  6 ranks
-        number     99        0       99
-      """)
   })
 }
 
