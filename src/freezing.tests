@@ -1,3 +1,4 @@
+import ./samples { LineEnd }
 import ./templates
 
 const two_targets = `a {major:1d}{minor:1d}` + "\n" + `b {minor:1d}.{patch:1d} prereleases=skip`
@@ -24,17 +25,15 @@ const tails: List<List<u8>> = [
   ['#', 0xe2, 0x80],
 ]
 
-const line_ends: List<Text> = ["\n", "\r\n", "\r", "\u{85}", "\u{2028}", "\u{2029}"]
-
 test "freezing adds after each entry's last word, and keeps every other byte" (
   has_byte_order_mark: Bool,
-  layout: List<(Entry, u8, u8)>,
+  layout: List<(Entry, u8, LineEnd)>,
 ) {
   var file = concat([if has_byte_order_mark { "\u{feff}" } else { "" }])
   var expected = copy file
-  for at, (entry, tail_choice, end_choice) in layout {
+  for at, (entry, tail_choice, line_end) in layout {
     tail = tails[tail_choice % tails.size]
-    end: Str = if at + 1 < layout.size { line_ends[end_choice % line_ends.size] } else { "" }
+    end: Str = if at + 1 < layout.size { line_end.text } else { "" }
     file += concat([entry.text, tail, end])
     expected += concat([entry.text, entry.added, tail, end])
   }

@@ -1,4 +1,4 @@
-import ./samples { one_digit_each }
+import ./samples { LineEnd, one_digit_each }
 import ./templates
 
 test "a release's stamp is the recorded one, or else the template's" {
@@ -14,15 +14,6 @@ test "a line that can't be read is never passed over" {
     line_number: 2,
     ..,
   }
-}
-
-table LineEnd         | text: Str  | hint: Str {
-  lf                  | "\n"       | ""
-  cr_lf               | "\r\n"     | ""
-  cr                  | "\r"       | ""
-  next_line           | "\u{85}"   | "U+0085"
-  line_separator      | "\u{2028}" | "U+2028"
-  paragraph_separator | "\u{2029}" | "U+2029"
 }
 
 test "a bad line's message names the line end before it, just if that could be part of a comment" {

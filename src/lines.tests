@@ -1,3 +1,5 @@
+import ./samples { LineEnd }
+
 table Filler | text: Str {
   blank      | ""
   spaces     | " \t"
@@ -8,16 +10,6 @@ table Filler | text: Str {
 table Tail | text: Str {
   plain    | ""
   comment  | "#1 # a=2"
-}
-
-// Unicode's newlines and separators, at which an editor may start a new line.
-table LineEnd         | text: Str {
-  lf                  | "\n"
-  cr_lf               | "\r\n"
-  cr                  | "\r"
-  next_line           | "\u{85}"
-  line_separator      | "\u{2028}"
-  paragraph_separator | "\u{2029}"
 }
 
 test "every entry is read, whatever comments, blank lines and line ends are around it" (

@@ -1,4 +1,4 @@
-// Targets and versions that several modules' tests share.
+// Targets, versions and line ends that several modules' tests share.
 import ./history { Release }
 import ./targets { Roster, Target }
 import ./templates
@@ -23,6 +23,17 @@ pub table Template | text: Str {
   shared_rank      | `{major:1d}{minor:1d}{patch:1d}{stage:1b}{number:1d} alpha=0 dev=0 rc=0 final=1`
   lossy            | `{major:1d}.{minor:1d}{stage:1d}.0 alpha=1 dev=2 rc=3 final=9`
   shuffled         | `{minor:1d}{stage:1d}.{major:1d}{number:1d}{patch:1d} alpha=1 dev=2 rc=3 final=9`
+}
+
+// Unicode's newlines and separators, at which an editor may start a new line. `hint` is what a
+// message calls one that could be part of a comment in another encoding.
+pub table LineEnd     | text: Str  | hint: Str {
+  lf                  | "\n"       | ""
+  cr_lf               | "\r\n"     | ""
+  cr                  | "\r"       | ""
+  next_line           | "\u{85}"   | "U+0085"
+  line_separator      | "\u{2028}" | "U+2028"
+  paragraph_separator | "\u{2029}" | "U+2029"
 }
 
 pub table Suffix | text: Str {
