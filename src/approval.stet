@@ -30,10 +30,10 @@ pub Objection is Shown {
 // True if the two stamps differ, and are in the same order as their versions.
 spec fn keeps_order(version: Version, stamp: Stamp, past: Version, standing: Standing) -> Bool {
   match standing {
-    :shipped(shipped) => stamp != shipped
+    :known(:shipped(shipped)) => stamp != shipped
       and (stamp < shipped) == version.is_before(past)
       and (shipped < stamp) == past.is_before(version)
-    :not_shipped => true
+    :known(:not_shipped) => true
     :unknown(_) => false
   }
 }
@@ -65,16 +65,16 @@ pub fn approve_all(chosen: [Target], version: Version, releases: [Release]) -> L
     result.size == chosen.size and every at, target in chosen {
       result[at].name == target.name
         and if target.skips(version) {
-          result[at].stamp is none
+          result[at].delivery == :not_shipped
         } else {
-          result[at].stamp == approve(target, version, releases)
+          result[at].delivery == :shipped(approve(target, version, releases))
         }
     }
   }
 
   // A final release is never skipped.
   claim if succeeds and version.prerelease.size == 0 {
-    every mark in result { mark.stamp is not none }
+    every mark in result { mark.delivery is :shipped(_) }
   }
 
   marks.collect(chosen, version, target => approve(target, version, releases))
@@ -83,14 +83,14 @@ pub fn approve_all(chosen: [Target], version: Version, releases: [Release]) -> L
 fn objection_from(release: Release, target: Target, version: Version, stamp: Stamp) -> Objection? {
   past = release.version
   match release.standing(target) {
-    :not_shipped => none
+    :known(:not_shipped) => none
     :unknown(refusal) => :unknown_stamp(past, refusal)
-    :shipped(shipped) if past.is_before(version) => {
+    :known(:shipped(shipped)) if past.is_before(version) => {
       if shipped < stamp { none } else { :not_above(stamp, past, shipped) }
     }
-    :shipped(shipped) if version.is_before(past) => {
+    :known(:shipped(shipped)) if version.is_before(past) => {
       if stamp < shipped { none } else { :not_below(stamp, past, shipped) }
     }
-    :shipped(shipped) => :already_shipped(past, shipped)
+    :known(:shipped(shipped)) => :already_shipped(past, shipped)
   }
 }

@@ -71,8 +71,8 @@ spec fn has_no_repeats(conflicts: [Conflict]) -> Bool {
 
 spec fn shipments_in(releases: [Release], target: Target) -> List<Shipment> {
   releases.filter_map(release => match release.standing(target) {
-    :shipped(stamp) => some(Shipment { version: release.version, stamp })
-    :not_shipped | :unknown(_) => none
+    :known(:shipped(stamp)) => some(Shipment { version: release.version, stamp })
+    :known(:not_shipped) | :unknown(_) => none
   })
 }
 
@@ -112,7 +112,7 @@ pub proof fn only_repeats_share_a_key(target: Target, a: Release, b: Release) {
 spec fn are_repeats(a: Release, b: Release, target: Target) -> Bool {
   if a.version.is_before(b.version) or b.version.is_before(a.version) { return false }
   match (a.standing(target), b.standing(target)) {
-    (:shipped(stamp), :shipped(other)) => stamp == other
+    (:known(:shipped(stamp)), :known(:shipped(other))) => stamp == other
     (:unknown(_), :unknown(_)) => true
     else => false
   }
@@ -149,8 +149,8 @@ spec fn is_faultless(releases: [Release], target: Target) -> Bool {
   every release in releases { reason_to_refuse(release.standing(target), target) is none }
     and every a in releases {
       every b in releases {
-        if a.standing(target) is :shipped(low)
-            and b.standing(target) is :shipped(high)
+        if a.standing(target) is :known(:shipped(low))
+            and b.standing(target) is :known(:shipped(high))
             and a.version.is_before(b.version) {
           low < high
         }
@@ -166,7 +166,7 @@ pub fn audit(target: Target, releases: [Release]) -> Audit {
   // It never passes a stamp that the platform wouldn't take, wherever that came from.
   claim if result.is_clean() and target.max is some(allowed) {
     every release in releases {
-      if release.standing(target) is :shipped(stamp) {
+      if release.standing(target) is :known(:shipped(stamp)) {
         every number in stamp.numbers { number <= allowed }
       }
     }
@@ -195,7 +195,10 @@ pub fn audit(target: Target, releases: [Release]) -> Audit {
     invariant refused == refused_in(releases[..at], target)
 
     standing = release.standing(target)
-    if standing is :shipped(stamp) { shipments.push(Shipment { version: release.version, stamp }) }
+    if standing is :known(:shipped(stamp)) {
+      shipments.push(Shipment { version: release.version, stamp })
+    }
+
     if reason_to_refuse(standing, target) is some(reason) {
       refused.push(Refused { version: release.version, reason })
     }
@@ -212,15 +215,15 @@ pub fn audit(target: Target, releases: [Release]) -> Audit {
 
 fn reason_to_refuse(standing: Standing, target: Target) -> Reason? {
   claim match standing {
-    :not_shipped => result is none
+    :known(:not_shipped) => result is none
     :unknown(refusal) => result == :unstamped(refusal)
-    :shipped(stamp) => (result is none) == is_within_max(stamp, target)
+    :known(:shipped(stamp)) => (result is none) == is_within_max(stamp, target)
   }
 
   match standing {
-    :not_shipped => none
+    :known(:not_shipped) => none
     :unknown(refusal) => :unstamped(refusal)
-    :shipped(stamp) => {
+    :known(:shipped(stamp)) => {
       max = try target.max
       if stamp.numbers.any(number => number > max) { :above_max(stamp, max) } else { none }
     }

@@ -126,7 +126,7 @@ fn highest_custom(releases: [Release], target: Target) -> Shipment? {
 
 // The recorded stamp, unless the template gives the release that one anyway.
 fn custom_stamp(release: Release, target: Target) -> Stamp? {
-  claim if release.standing(target) is :shipped(shipped)
+  claim if release.standing(target) is :known(:shipped(shipped))
       and not (stamps.translate(target, release.version) returns given and given == shipped) {
     result == shipped
   } else {

@@ -159,14 +159,14 @@ spec fn are_one_release(a: Version, b: Version) -> Bool {
 pub fn shipped_with(target: Target, stamp: Stamp, releases: [Release]) -> List<Version> {
   // Every release that shipped with the stamp is named, and no other.
   claim every release in releases {
-    if release.standing(target) == :shipped(stamp) {
+    if release.standing(target) == :known(:shipped(stamp)) {
       any named in result { are_one_release(named, release.version) }
     }
   }
 
   claim every named in result {
     any release in releases {
-      release.version == named and release.standing(target) == :shipped(stamp)
+      release.version == named and release.standing(target) == :known(:shipped(stamp))
     }
   }
 
@@ -175,7 +175,7 @@ pub fn shipped_with(target: Target, stamp: Stamp, releases: [Release]) -> List<V
     every i in 0..j { not are_one_release(result[i], result[j]) }
   }
 
-  wanted = Standing.shipped(stamp)
+  wanted = Standing.known(:shipped(stamp))
   var found = List<Version>(), seen = Set<Version>()
   for at, release in releases {
     invariant every earlier in releases[..at] {

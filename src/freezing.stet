@@ -3,7 +3,7 @@
 import ./approval
 import ./audits
 import ./blocking
-import ./history { Release, Standing }
+import ./history { Release }
 import ./marks { Mark, Refused }
 import ./targets { Target }
 import ./versions { Version }
@@ -42,7 +42,7 @@ fn missing_marks(release: Release, chosen: [Target]) -> List<Mark> {
   claim if succeeds {
     every mark in result {
       not release.recorded.has(mark.name) and any target in chosen {
-        target.name == mark.name and standing_of(mark) == release.standing(target)
+        target.name == mark.name and release.standing(target) == :known(mark.delivery)
       }
     }
   }
@@ -63,8 +63,7 @@ fn missing_marks(release: Release, chosen: [Target]) -> List<Mark> {
 
 fn mark_for(release: Release, target: Target) -> Mark {
   match release.standing(target) {
-    :shipped(stamp) => Mark { name: target.name, stamp }
-    :not_shipped => Mark { name: target.name, stamp: none }
+    :known(delivery) => Mark { name: target.name, delivery }
     :unknown(refusal) => fail Refused {
       reasons: ["{target.name}: can't freeze {release.version}, as {refusal}"],
     }
@@ -72,13 +71,7 @@ fn mark_for(release: Release, target: Target) -> Mark {
 }
 
 fn unshipped_marks(release: Release, chosen: [Target]) -> List<Mark> {
-  chosen
-    .filter(target => not release.recorded.has(target.name))
-    .map(target => Mark { name: target.name, stamp: none })
-}
-
-spec fn standing_of(mark: Mark) -> Standing {
-  if mark.stamp is some(stamp) { :shipped(stamp) } else { :not_shipped }
+  chosen.filter(target => not release.recorded.has(target.name)).map(marks.never_shipped)
 }
 
 // True if `frozen` is the release with these marks added. That a frozen line is read in this way is
@@ -86,7 +79,7 @@ spec fn standing_of(mark: Mark) -> Standing {
 spec fn has_gained(frozen: Release, release: Release, added: [Mark]) -> Bool {
   frozen.version == release.version and every name: Text {
     if added.first_where(mark => mark.name == name) is some(new) {
-      frozen.recorded.get(name) == standing_of(new)
+      frozen.recorded.get(name) == new.delivery
     } else {
       frozen.recorded.get(name) == release.recorded.get(name)
     }
@@ -123,7 +116,7 @@ pub proof fn marking_unshipped_changes_only_what_was_assumed(
 ) {
   claim if has_gained(marked, release, unshipped_marks(release, [chosen])) {
     if target.name == chosen.name and not release.recorded.has(target.name) {
-      marked.standing(target) == :not_shipped
+      marked.standing(target) == :known(:not_shipped)
     } else {
       marked.standing(target) == release.standing(target)
     }

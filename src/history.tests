@@ -5,7 +5,7 @@ test "a release's stamp is the recorded one, or else the template's" {
   target = samples.target(one_digit_each)
   releases = samples.releases("# Ours\nv1.0.0\n\n1.10.0 t=7\n1.2.0 t=-\n1.3.0-beta.1", target)
   expect releases.map(release => "{release.standing(target)}")
-    == ["shipped(10090)", "shipped(7)", "not_shipped", "unknown(the stage beta has no rank)"]
+    == ["known(10090)", "known(7)", "known(-)", "unknown(the stage beta has no rank)"]
 }
 
 test "a line that can't be read is never passed over" {

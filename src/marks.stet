@@ -1,19 +1,32 @@
-// What a version gets from several targets at once.
+// What a history line, or a command's answer, says that a version gets from each target.
 import ./stamps { Stamp }
 import ./targets { Target }
 import ./versions { Version }
 
-// The stamp is none if the version doesn't go to the target.
-pub data Mark { name: Text, stamp: Stamp? }
+// Whether a version goes to a target, and with which stamp.
+pub type Delivery = shipped(Stamp) | not_shipped
 
-// This is both what's printed and what a history holds.
+pub Delivery is Shown {
+  fn text(self) -> Text {
+    match self {
+      :shipped(stamp) => "{stamp}"
+      :not_shipped => "-"
+    }
+  }
+}
+
+pub fn parse_delivery(target: Target, text: Str) -> Delivery {
+  if text == "-" { :not_shipped } else { :shipped(stamps.parse(target, text)) }
+}
+
+// A delivery with its target's name, as in android=40100.
+pub data Mark { name: Text, delivery: Delivery }
+
 pub Mark is Shown {
-  fn text(self) -> Text { "{@name}={@bare_text()}" }
+  fn text(self) -> Text { "{@name}={@delivery}" }
 }
 
-pub fn Mark.bare_text(self) -> Text {
-  if @stamp is some(stamp) { "{stamp}" } else { "-" }
-}
+pub fn never_shipped(target: Target) -> Mark { Mark { name: target.name, delivery: :not_shipped } }
 
 // Each reason starts with the name of its target.
 pub data Refused { reasons: List<Text> }
@@ -33,7 +46,7 @@ pub fn collect<E: Shown>(
   var found = List<Mark>(), reasons = List<Text>()
   for target in chosen {
     if target.skips(version) {
-      found.push(Mark { name: target.name, stamp: none })
+      found.push(never_shipped(target))
       continue
     }
 
@@ -42,7 +55,7 @@ pub fn collect<E: Shown>(
       continue
     }
 
-    found.push(Mark { name: target.name, stamp })
+    found.push(Mark { name: target.name, delivery: :shipped(stamp) })
   }
 
   if not reasons.is_empty() { fail Refused { reasons } }

@@ -7,7 +7,7 @@ pub fn complain(message: Str) { Log.line("stamp: {system.unquoted_line(message)}
 
 pub fn print_marks(found: [Mark], is_bare: Bool) {
   io.write_stdout(
-    found.map(mark => if is_bare { "{mark.bare_text()}\n" } else { "{mark}\n" }).join("")
+    found.map(mark => if is_bare { "{mark.delivery}\n" } else { "{mark}\n" }).join("")
   )
 }
 

@@ -8,7 +8,7 @@ import ./versions { Natural, Version }
 pub data Room { field: Field, highest: Int, left: Int, set_by: Version? = none }
 
 pub fn measure(target: Target, releases: [Release]) -> List<Room> {
-  counted = releases.filter(release => release.standing(target) is not :not_shipped)
+  counted = releases.filter(release => release.has_shipped(target))
   target.layout.flat_map(group => group).filter_map(field => room_in(field, target, counted))
 }
 

@@ -83,9 +83,9 @@ test "record answers as approve does, and its line reads back as just those stam
     expect added.version == new.version()
     for at, target in known.active {
       if (only else at) == at and world.approved_stamp(at, new) is some(numbers) {
-        expect added.standing(target) == :shipped(stamps.Stamp { numbers })
+        expect added.standing(target) == :known(:shipped(stamps.Stamp { numbers }))
       } else {
-        expect added.standing(target) == :not_shipped
+        expect added.standing(target) == :known(:not_shipped)
       }
     }
   })
