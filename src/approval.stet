@@ -1,5 +1,5 @@
 // Decides whether a new version's stamp may ship.
-import ./history { Release, Standing }
+import ./history { HistoryLine, Standing }
 import ./marks { Mark }
 import ./stamps { Refusal, Stamp }
 import ./targets { Target }
@@ -28,37 +28,37 @@ pub Objection is Shown {
 }
 
 // True if the two stamps differ, and are in the same order as their versions.
-spec fn keeps_order(version: Version, stamp: Stamp, past: Version, standing: Standing) -> Bool {
+spec fn keeps_order(version: Version, stamp: Stamp, other: Version, standing: Standing) -> Bool {
   match standing {
     :known(:shipped(shipped)) => stamp != shipped
-      and (stamp < shipped) == version.is_before(past)
-      and (shipped < stamp) == past.is_before(version)
+      and (stamp < shipped) == version.is_before(other)
+      and (shipped < stamp) == other.is_before(version)
     :known(:not_shipped) => true
     :unknown(_) => false
   }
 }
 
 // The version needn't be the latest, so that an old line of releases can still get fixes.
-pub fn approve(target: Target, version: Version, releases: [Release]) -> Stamp {
+pub fn approve(target: Target, version: Version, past: [HistoryLine]) -> Stamp {
   claim if succeeds { result == stamps.translate(target, version) }
   claim if stamps.translate(target, version) returns new {
-    succeeds == every release in releases {
-      keeps_order(version, new, release.version, release.standing(target))
+    succeeds == every line in past {
+      keeps_order(version, new, line.version, line.standing(target))
     }
   }
 
   stamp = stamps.translate(target, version) catch refusal { fail Objection.untranslatable(refusal) }
-  for release in releases {
-    if objection_from(release, target, version, stamp) is some(objection) { fail objection }
+  for line in past {
+    if objection_from(line, target, version, stamp) is some(objection) { fail objection }
   }
 
   stamp
 }
 
-pub fn approve_all(chosen: [Target], version: Version, releases: [Release]) -> List<Mark> {
+pub fn approve_all(chosen: [Target], version: Version, past: [HistoryLine]) -> List<Mark> {
   claim succeeds
     == (any target in chosen { not target.skips(version) } and every target in chosen {
-      target.skips(version) or approve(target, version, releases) succeeds
+      target.skips(version) or approve(target, version, past) succeeds
     })
 
   claim if succeeds {
@@ -67,7 +67,7 @@ pub fn approve_all(chosen: [Target], version: Version, releases: [Release]) -> L
         and if target.skips(version) {
           result[at].delivery == :not_shipped
         } else {
-          result[at].delivery == :shipped(approve(target, version, releases))
+          result[at].delivery == :shipped(approve(target, version, past))
         }
     }
   }
@@ -77,20 +77,20 @@ pub fn approve_all(chosen: [Target], version: Version, releases: [Release]) -> L
     every mark in result { mark.delivery is :shipped(_) }
   }
 
-  marks.collect(chosen, version, target => approve(target, version, releases))
+  marks.collect(chosen, version, target => approve(target, version, past))
 }
 
-fn objection_from(release: Release, target: Target, version: Version, stamp: Stamp) -> Objection? {
-  past = release.version
-  match release.standing(target) {
+fn objection_from(line: HistoryLine, target: Target, version: Version, stamp: Stamp) -> Objection? {
+  other = line.version
+  match line.standing(target) {
     :known(:not_shipped) => none
-    :unknown(refusal) => :unknown_stamp(past, refusal)
-    :known(:shipped(shipped)) if past.is_before(version) => {
-      if shipped < stamp { none } else { :not_above(stamp, past, shipped) }
+    :unknown(refusal) => :unknown_stamp(other, refusal)
+    :known(:shipped(shipped)) if other.is_before(version) => {
+      if shipped < stamp { none } else { :not_above(stamp, other, shipped) }
     }
-    :known(:shipped(shipped)) if version.is_before(past) => {
-      if stamp < shipped { none } else { :not_below(stamp, past, shipped) }
+    :known(:shipped(shipped)) if version.is_before(other) => {
+      if stamp < shipped { none } else { :not_below(stamp, other, shipped) }
     }
-    :known(:shipped(shipped)) => :already_shipped(past, shipped)
+    :known(:shipped(shipped)) => :already_shipped(other, shipped)
   }
 }

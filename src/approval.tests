@@ -2,9 +2,9 @@ import ./samples { Template, one_digit_each }
 
 fn verdict(version: Str, past: Str, template: Str = one_digit_each) -> Text {
   target = samples.target(template)
-  releases = samples.releases(past, target)
+  parsed = samples.parse_history(past, target)
   candidate = versions.parse(version)
-  stamp = approve(target, candidate, releases) catch objection { return "{objection}" }
+  stamp = approve(target, candidate, parsed) catch objection { return "{objection}" }
   "approved {stamp}"
 }
 

@@ -2,7 +2,7 @@
 part proofs/audits
 
 import ./blocking { Blockage }
-import ./history { Release, Shipment, Standing }
+import ./history { HistoryLine, Shipment, Standing }
 import ./stamps { Refusal, Stamp }
 import ./targets { Target }
 import ./versions { Version }
@@ -69,18 +69,16 @@ spec fn has_no_repeats(conflicts: [Conflict]) -> Bool {
   }
 }
 
-spec fn shipments_in(releases: [Release], target: Target) -> List<Shipment> {
-  releases.filter_map(release => match release.standing(target) {
-    :known(:shipped(stamp)) => some(Shipment { version: release.version, stamp })
+spec fn shipments_in(past: [HistoryLine], target: Target) -> List<Shipment> {
+  past.filter_map(line => match line.standing(target) {
+    :known(:shipped(stamp)) => some(Shipment { version: line.version, stamp })
     :known(:not_shipped) | :unknown(_) => none
   })
 }
 
-spec fn refused_in(releases: [Release], target: Target) -> List<Refused> {
-  releases.filter_map(
-    release => reason_to_refuse(release.standing(target), target)
-      .map(reason => Refused { version: release.version, reason })
-  )
+spec fn refused_in(past: [HistoryLine], target: Target) -> List<Refused> {
+  past.filter_map(line => reason_to_refuse(line.standing(target), target)
+    .map(reason => Refused { version: line.version, reason }))
 }
 
 // Lines with the same key are reported once.
@@ -94,7 +92,7 @@ fn refusal_key(refused: Refused) -> (Version, Stamp?) {
 }
 
 // The claims use those keys too, so this says separately which lines share one.
-pub proof fn only_repeats_share_a_key(target: Target, a: Release, b: Release) {
+pub proof fn only_repeats_share_a_key(target: Target, a: HistoryLine, b: HistoryLine) {
   claim every one in shipments_in([a], target) {
     every other in shipments_in([b], target) {
       (shipment_key(one) == shipment_key(other)) == are_repeats(a, b, target)
@@ -109,7 +107,7 @@ pub proof fn only_repeats_share_a_key(target: Target, a: Release, b: Release) {
 }
 
 // True of two lines of one release that have the same stamp, or none.
-spec fn are_repeats(a: Release, b: Release, target: Target) -> Bool {
+spec fn are_repeats(a: HistoryLine, b: HistoryLine, target: Target) -> Bool {
   if a.version.is_before(b.version) or b.version.is_before(a.version) { return false }
   match (a.standing(target), b.standing(target)) {
     (:known(:shipped(stamp)), :known(:shipped(other))) => stamp == other
@@ -145,10 +143,10 @@ spec fn is_within_max(stamp: Stamp, target: Target) -> Bool {
 
 // True if every release that shipped has a known stamp within the max, and a later version always
 // has a higher one.
-spec fn is_faultless(releases: [Release], target: Target) -> Bool {
-  every release in releases { reason_to_refuse(release.standing(target), target) is none }
-    and every a in releases {
-      every b in releases {
+spec fn is_faultless(past: [HistoryLine], target: Target) -> Bool {
+  every line in past { reason_to_refuse(line.standing(target), target) is none }
+    and every a in past {
+      every b in past {
         if a.standing(target) is :known(:shipped(low))
             and b.standing(target) is :known(:shipped(high))
             and a.version.is_before(b.version) {
@@ -158,49 +156,48 @@ spec fn is_faultless(releases: [Release], target: Target) -> Bool {
     }
 }
 
-pub fn audit(target: Target, releases: [Release]) -> Audit {
-  claim result.is_clean()
-    == (is_faultless(releases, target) and not blocking.is_blocked(releases, target))
-  claim result.blockage == blocking.find(target, releases)
+pub fn audit(target: Target, past: [HistoryLine]) -> Audit {
+  claim result.is_clean() == (is_faultless(past, target) and not blocking.is_blocked(past, target))
+  claim result.blockage == blocking.find(target, past)
 
   // It never passes a stamp that the platform wouldn't take, wherever that came from.
   claim if result.is_clean() and target.max is some(allowed) {
-    every release in releases {
-      if release.standing(target) is :known(:shipped(stamp)) {
+    every line in past {
+      if line.standing(target) is :known(:shipped(stamp)) {
         every number in stamp.numbers { number <= allowed }
       }
     }
   }
 
   // Nor does it pass a target that has had a release, and can't stamp any later version.
-  claim every release in releases {
-    if result.is_clean() and release.has_shipped(target) {
+  claim every line in past {
+    if result.is_clean() and line.has_shipped(target) {
       any later: Version {
-        release.version.is_before(later) and stamps.translate(target, later) succeeds
+        line.version.is_before(later) and stamps.translate(target, later) succeeds
       }
     }
   }
 
   // Each of a release's stamps, and each reason to refuse it, is listed once, from its first line.
-  claim has_first_of_each(result.shipments, shipments_in(releases, target))
-  claim result.refused == without_repeats(refused_in(releases, target))
+  claim has_first_of_each(result.shipments, shipments_in(past, target))
+  claim result.refused == without_repeats(refused_in(past, target))
 
   claim are_all_real(result.conflicts, result.shipments)
   claim misses_none(result.conflicts, result.shipments, result.shipments.size)
   claim has_no_repeats(result.conflicts)
 
   var shipments = List<Shipment>(), refused = List<Refused>()
-  for at, release in releases {
-    invariant shipments == shipments_in(releases[..at], target)
-    invariant refused == refused_in(releases[..at], target)
+  for at, line in past {
+    invariant shipments == shipments_in(past[..at], target)
+    invariant refused == refused_in(past[..at], target)
 
-    standing = release.standing(target)
+    standing = line.standing(target)
     if standing is :known(:shipped(stamp)) {
-      shipments.push(Shipment { version: release.version, stamp })
+      shipments.push(Shipment { version: line.version, stamp })
     }
 
     if reason_to_refuse(standing, target) is some(reason) {
-      refused.push(Refused { version: release.version, reason })
+      refused.push(Refused { version: line.version, reason })
     }
   }
 
@@ -208,9 +205,9 @@ pub fn audit(target: Target, releases: [Release]) -> Audit {
   refused = first_refusals(refused)
   conflicts = find_conflicts(shipments)
   proof no_conflicts_means_in_order(conflicts, shipments)
-  proof faults_are_in_the_lists(releases, target, shipments)
+  proof faults_are_in_the_lists(past, target, shipments)
   release_count = count_releases(shipments, refused)
-  Audit { release_count, shipments, conflicts, refused, blockage: blocking.find(target, releases) }
+  Audit { release_count, shipments, conflicts, refused, blockage: blocking.find(target, past) }
 }
 
 fn reason_to_refuse(standing: Standing, target: Target) -> Reason? {

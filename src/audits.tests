@@ -6,7 +6,7 @@ test "an audit finds what comparing every pair does" (
   smalls: List<SmallVersion>,
 ) {
   target = samples.target(template.text)
-  releases = smalls.map(small => Release { version: small.version() })
+  past = smalls.map(small => HistoryLine { version: small.version() })
   firsts = smalls.group_by(small => small.position()).values().map(builds => builds[0])
   numbers = firsts.map(small => stamps.translate(target, small.version()).numbers)
   var expected = List<Text>()
@@ -18,7 +18,7 @@ test "an audit finds what comparing every pair does" (
     }
   }
 
-  found = audit(target, releases)
+  found = audit(target, past)
   reported = found.conflicts.map(conflict => {
     (a, b) = (found.shipments[conflict.earlier], found.shipments[conflict.later])
     "{a.version} {b.version} {found.is_collision(conflict)}"
@@ -30,9 +30,9 @@ test "an audit finds what comparing every pair does" (
 test "each of a release's stamps is checked against the other releases" {
   target = samples.target(samples.one_digit_each)
   rebuilds = "1.0.0+a t=5\n1.0.0+b t=7\n"
-  expect audit(target, samples.releases(rebuilds + "1.0.1 t=8", target)).is_clean()
+  expect audit(target, samples.parse_history(rebuilds + "1.0.1 t=8", target)).is_clean()
   for (stamp, count) in [(7, 1), (6, 1), (5, 2), (4, 2)] {
-    expect audit(target, samples.releases(rebuilds + "1.0.1 t={stamp}", target)).conflicts.size
+    expect audit(target, samples.parse_history(rebuilds + "1.0.1 t={stamp}", target)).conflicts.size
       == count
   }
 }
@@ -48,7 +48,7 @@ test "a release is refused once for having no stamp, and once for each stamp abo
     1.10.0+f t=5
     1.10.0
     """
-  found = audit(target, samples.releases(past, target))
+  found = audit(target, samples.parse_history(past, target))
   expect found.release_count == 1
   expect found.refused.map(refused => refused.version.build) == ["b", "c", "d"]
 }
@@ -58,20 +58,20 @@ test "a new version is approved exactly when the audit would stay clean" (
   smalls: List<SmallVersion>,
 ) {
   target = samples.target(template.text)
-  var releases = List<Release>(), taken = Set<(Int, Int, Int, Int)>()
+  var past = List<HistoryLine>(), taken = Set<(Int, Int, Int, Int)>()
   for small in smalls {
-    release = Release { version: small.version() }
+    line = HistoryLine { version: small.version() }
     is_approved = {
-      _ = approval.approve(target, release.version, releases)
+      _ = approval.approve(target, line.version, past)
       true
     } catch _ {
       false
     }
 
-    stays_clean = audit(target, releases + [release]).is_clean()
+    stays_clean = audit(target, past + [line]).is_clean()
     expect is_approved == (stays_clean and not taken.has(small.position()))
     if is_approved {
-      releases.push(release)
+      past.push(line)
       taken.add(small.position())
     }
   }

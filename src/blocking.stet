@@ -1,36 +1,36 @@
 // Finds what would keep the next version from shipping.
 import ./approval
 import ./bumps
-import ./history { Release, Shipment }
+import ./history { HistoryLine, Shipment }
 import ./stamps { Stamp }
 import ./targets { Target }
 import ./versions { Version }
 
 pub type Blockage = nothing_fits(after: Version) | not_above(next: Shipment, recorded: Shipment)
 
-pub spec fn is_blocked(releases: [Release], target: Target) -> Bool {
-  latest = latest_version(releases, target) else return false
+pub spec fn is_blocked(past: [HistoryLine], target: Target) -> Bool {
+  latest = latest_version(past, target) else return false
   next = next_shipment(latest, target) else return true
-  any release in releases {
-    custom_stamp(release, target) is some(stamp) and next.stamp <= stamp
+  any line in past {
+    custom_stamp(line, target) is some(stamp) and next.stamp <= stamp
   }
 }
 
-pub fn find(target: Target, releases: [Release]) -> Blockage? {
-  claim (result is not none) == is_blocked(releases, target)
+pub fn find(target: Target, past: [HistoryLine]) -> Blockage? {
+  claim (result is not none) == is_blocked(past, target)
   claim if result is some(:not_above(next, recorded)) {
-    latest_version(releases, target) is some(latest)
+    latest_version(past, target) is some(latest)
       and next == next_shipment(latest, target)
-      and recorded == highest_custom(releases, target)
+      and recorded == highest_custom(past, target)
   }
 
   claim if result is some(:nothing_fits(after)) {
-    latest_version(releases, target) is some(latest) and after == latest.without_build()
+    latest_version(past, target) is some(latest) and after == latest.without_build()
   }
 
   // It's never a false alarm.
   claim if result is some(:not_above(next, _)) {
-    approval.approve(target, next.version, releases) fails
+    approval.approve(target, next.version, past) fails
   }
 
   claim if result is some(:nothing_fits(after)) {
@@ -39,9 +39,9 @@ pub fn find(target: Target, releases: [Release]) -> Blockage? {
     }
   }
 
-  latest = try latest_version(releases, target)
+  latest = try latest_version(past, target)
   next = next_shipment(latest, target) else return :nothing_fits(latest.without_build())
-  recorded = try highest_custom(releases, target)
+  recorded = try highest_custom(past, target)
   if recorded.stamp < next.stamp { none } else { :not_above(next, recorded) }
 }
 
@@ -57,25 +57,23 @@ fn next_shipment(latest: Version, target: Target) -> Shipment? {
     else bumped(latest, :major, target)
 }
 
-fn latest_version(releases: [Release], target: Target) -> Version? {
+fn latest_version(past: [HistoryLine], target: Target) -> Version? {
   claim if result is some(found) {
-    any release in releases { release.has_shipped(target) and release.version == found }
+    any line in past { line.has_shipped(target) and line.version == found }
   }
 
-  claim every release in releases {
-    if release.has_shipped(target) {
-      result is some(found) and not found.is_before(release.version)
-    }
+  claim every line in past {
+    if line.has_shipped(target) { result is some(found) and not found.is_before(line.version) }
   }
 
   var latest: Version? = none
-  for at, release in releases {
-    invariant every seen in releases[..at] {
+  for at, line in past {
+    invariant every seen in past[..at] {
       if seen.has_shipped(target) { latest is some(found) and not found.is_before(seen.version) }
     }
 
-    if latest is some(version) and not version.is_before(release.version) { continue }
-    if release.has_shipped(target) { latest = release.version }
+    if latest is some(version) and not version.is_before(line.version) { continue }
+    if line.has_shipped(target) { latest = line.version }
   }
 
   latest
@@ -95,50 +93,48 @@ fn bumped(latest: Version, step: bumps.Step, target: Target) -> Shipment? {
   Shipment { version, stamp }
 }
 
-fn highest_custom(releases: [Release], target: Target) -> Shipment? {
+fn highest_custom(past: [HistoryLine], target: Target) -> Shipment? {
   claim if result is some(found) {
-    any release in releases {
-      release.version == found.version and custom_stamp(release, target) == found.stamp
+    any line in past {
+      line.version == found.version and custom_stamp(line, target) == found.stamp
     }
   }
 
-  claim every release in releases {
-    if custom_stamp(release, target) is some(stamp) {
-      result is some(found) and stamp <= found.stamp
-    }
+  claim every line in past {
+    if custom_stamp(line, target) is some(stamp) { result is some(found) and stamp <= found.stamp }
   }
 
   var highest: Shipment? = none
-  for at, release in releases {
-    invariant every seen in releases[..at] {
+  for at, line in past {
+    invariant every seen in past[..at] {
       if custom_stamp(seen, target) is some(custom) {
         highest is some(found) and custom <= found.stamp
       }
     }
 
-    stamp = custom_stamp(release, target) else continue
+    stamp = custom_stamp(line, target) else continue
     if highest is some(found) and stamp <= found.stamp { continue }
-    highest = Shipment { version: release.version, stamp }
+    highest = Shipment { version: line.version, stamp }
   }
 
   highest
 }
 
 // The recorded stamp, unless the template gives the release that one anyway.
-fn custom_stamp(release: Release, target: Target) -> Stamp? {
-  claim if release.standing(target) is :known(:shipped(shipped))
-      and not (stamps.translate(target, release.version) returns given and given == shipped) {
+fn custom_stamp(line: HistoryLine, target: Target) -> Stamp? {
+  claim if line.standing(target) is :known(:shipped(shipped))
+      and not (stamps.translate(target, line.version) returns given and given == shipped) {
     result == shipped
   } else {
     result is none
   }
 
-  some(:shipped(stamp)) = release.recorded.get(target.name) else return none
-  usual = stamps.translate(target, release.version) catch _ { return stamp }
+  some(:shipped(stamp)) = line.recorded.get(target.name) else return none
+  usual = stamps.translate(target, line.version) catch _ { return stamp }
   if stamp == usual { none } else { stamp }
 }
 
-pub proof fn only_standings_decide(a: [Release], b: [Release], target: Target) {
+pub proof fn only_standings_decide(a: [HistoryLine], b: [HistoryLine], target: Target) {
   require history.have_same_standings(a, b, target)
 
   claim is_blocked(a, target) == is_blocked(b, target)

@@ -2,7 +2,7 @@ import ./samples { Template, one_digit_each }
 
 fn blockage(past: Str, template: Str = one_digit_each) -> Text? {
   target = samples.target(template)
-  match try find(target, samples.releases(past, target)) {
+  match try find(target, samples.parse_history(past, target)) {
     :nothing_fits(after) => "nothing after {after}"
     :not_above(next, recorded) =>
       "{next.version} as {next.stamp}, by {recorded.version} as {recorded.stamp}"

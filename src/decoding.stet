@@ -2,7 +2,7 @@
 part proofs/decoding
 
 import ./fields { Field, Source, Values }
-import ./history { Release, Standing }
+import ./history { HistoryLine, Standing }
 import ./stamps { Stamp }
 import ./targets { Target }
 import ./versions { Natural, StageName, Version }
@@ -156,17 +156,17 @@ spec fn are_one_release(a: Version, b: Version) -> Bool {
 }
 
 // Each release comes in the order and spelling of its first line that has the stamp.
-pub fn shipped_with(target: Target, stamp: Stamp, releases: [Release]) -> List<Version> {
+pub fn shipped_with(target: Target, stamp: Stamp, past: [HistoryLine]) -> List<Version> {
   // Every release that shipped with the stamp is named, and no other.
-  claim every release in releases {
-    if release.standing(target) == :known(:shipped(stamp)) {
-      any named in result { are_one_release(named, release.version) }
+  claim every line in past {
+    if line.standing(target) == :known(:shipped(stamp)) {
+      any named in result { are_one_release(named, line.version) }
     }
   }
 
   claim every named in result {
-    any release in releases {
-      release.version == named and release.standing(target) == :known(:shipped(stamp))
+    any line in past {
+      line.version == named and line.standing(target) == :known(:shipped(stamp))
     }
   }
 
@@ -177,8 +177,8 @@ pub fn shipped_with(target: Target, stamp: Stamp, releases: [Release]) -> List<V
 
   wanted = Standing.known(:shipped(stamp))
   var found = List<Version>(), seen = Set<Version>()
-  for at, release in releases {
-    invariant every earlier in releases[..at] {
+  for at, line in past {
+    invariant every earlier in past[..at] {
       if earlier.standing(target) == wanted { seen.has(earlier.version.without_build()) }
     }
 
@@ -186,8 +186,8 @@ pub fn shipped_with(target: Target, stamp: Stamp, releases: [Release]) -> List<V
       seen.has(key) == any named in found { named.without_build() == key }
     }
 
-    if release.standing(target) != wanted { continue }
-    if seen.add(release.version.without_build()) { found.push(release.version) }
+    if line.standing(target) != wanted { continue }
+    if seen.add(line.version.without_build()) { found.push(line.version) }
   }
 
   found

@@ -13,11 +13,12 @@ pub type Standing = known(Delivery) | unknown(Refusal)
 
 pub data Shipment { version: Version, stamp: Stamp }
 
-// `recorded` is keyed by the target's name. `end` is where the entry's last word ends in its file.
-pub data Release { version: Version, recorded: Map<Text, Delivery> = Map(), end: Size = 0 }
+// A release may be on several lines, as when it's rebuilt, or recorded for one target at a time.
+// `recorded` is keyed by the target's name. `end` is where the line's last word ends in its file.
+pub data HistoryLine { version: Version, recorded: Map<Text, Delivery> = Map(), end: Size = 0 }
 
 // What was recorded wins over the template, which may have changed since.
-pub fn Release.standing(self, target: Target) -> Standing {
+pub fn HistoryLine.standing(self, target: Target) -> Standing {
   claim if @recorded.get(target.name) is some(recorded) {
     result == :known(recorded)
   } else if target.skips_prereleases and @version.prerelease.size > 0 {
@@ -35,7 +36,7 @@ pub fn Release.standing(self, target: Target) -> Standing {
 }
 
 // This doesn't call `standing`, which would work out a stamp that isn't needed.
-pub fn Release.has_shipped(self, target: Target) -> Bool {
+pub fn HistoryLine.has_shipped(self, target: Target) -> Bool {
   claim result == (@standing(target) is not :known(:not_shipped))
 
   delivery = @recorded.get(target.name) else return not target.skips(@version)
@@ -43,20 +44,20 @@ pub fn Release.has_shipped(self, target: Target) -> Bool {
 }
 
 // True if two histories differ at most in which of the target's stamps are written down.
-pub spec fn have_same_standings(a: [Release], b: [Release], target: Target) -> Bool {
+pub spec fn have_same_standings(a: [HistoryLine], b: [HistoryLine], target: Target) -> Bool {
   a.size == b.size and every at in 0..a.size {
     a[at].version == b[at].version and a[at].standing(target) == b[at].standing(target)
   }
 }
 
-pub fn parse(file: [u8], known: Roster) -> List<Release> {
-  var releases = List<Release>()
+pub fn parse(file: [u8], known: Roster) -> List<HistoryLine> {
+  var past = List<HistoryLine>()
   lines.each_entry(file, entry => {
-    release = parse_release(entry, known) catch e { fail with_encoding_hint(e, entry) }
-    releases.push(release)
+    line = parse_line(entry, known) catch e { fail with_encoding_hint(e, entry) }
+    past.push(line)
   })
 
-  releases
+  past
 }
 
 fn with_encoding_hint(problem: BadEntry, entry: Entry) -> BadEntry {
@@ -66,7 +67,7 @@ fn with_encoding_hint(problem: BadEntry, entry: Entry) -> BadEntry {
   bad_entry("{problem.message} ({hint})")
 }
 
-fn parse_release(entry: Entry, known: Roster) -> Release {
+fn parse_line(entry: Entry, known: Roster) -> HistoryLine {
   version = versions.parse(entry.first) catch e { fail bad_entry("{e}") }
   var recorded = Map<Text, Delivery>()
   for name, value in lines.parse_settings(entry.rest) {
@@ -77,7 +78,7 @@ fn parse_release(entry: Entry, known: Roster) -> Release {
     recorded[name] = marks.parse_delivery(target, value) catch e { fail bad_entry("{e}") }
   }
 
-  Release { version, recorded, end: entry.end }
+  HistoryLine { version, recorded, end: entry.end }
 }
 
 // The line names every active target, since one that's left out would be taken to have the release.

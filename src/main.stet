@@ -10,7 +10,7 @@ import ./command_line {
 }
 import ./decoding
 import ./freezing
-import ./history { Release }
+import ./history { HistoryLine }
 import ./marks { Mark, Refused }
 import ./output { complain, print_in_batches, print_marks }
 import ./reports
@@ -99,9 +99,9 @@ fn decode(name: Str, text: Str, options: DecodeOptions) -> Outcome {
   target = find_target(known, name)
   stamp = stamps.parse(target, text)
   if options.history is some(file) {
-    releases = read_history(file, known)
-    check_not_empty(releases)
-    shipped = decoding.shipped_with(target, stamp, releases)
+    past = read_history(file, known)
+    check_not_empty(past)
+    shipped = decoding.shipped_with(target, stamp, past)
     print_decoded(shipped, if_none: "{name}: no release in the history shipped as {text}")
   } else {
     patterns = decoding.decode(target, stamp)
@@ -136,22 +136,20 @@ fn approve(text: Str, file: cli.FileOrDash, options: ApproveOptions) -> Outcome 
   version = versions.parse(text)
   known = read_targets(options.targets)
   chosen = choose(known, options.only)
-  releases = read_history(file, known)
-  check_first(options, releases)
-  approved = approval.approve_all(chosen, version, releases) catch refused {
-    return refuse(refused)
-  }
+  past = read_history(file, known)
+  check_first(options, past)
+  approved = approval.approve_all(chosen, version, past) catch refused { return refuse(refused) }
 
   print_marks(approved, is_bare: options.only is not none)
   :done
 }
 
-fn check_first(options: ApproveOptions, releases: [Release]) {
-  if releases.is_empty() and not options.first {
+fn check_first(options: ApproveOptions, past: [HistoryLine]) {
+  if past.is_empty() and not options.first {
     fail BadInput { message: "the history has no releases, so pass --first if this is the first" }
   }
 
-  if options.first and not releases.is_empty() {
+  if options.first and not past.is_empty() {
     fail BadInput { message: "the history already has releases, so leave out --first" }
   }
 }
@@ -183,9 +181,9 @@ fn record(text: Str, file: cli.FileOrDash, options: ApproveOptions) -> Outcome {
 
     if found is none and not options.first { fail io.error(path, :missing) }
     contents = found else []
-    releases = parse_history(file, contents, known)
-    check_first(options, releases)
-    added = approval.approve_all(chosen, version, releases)
+    past = parse_history(file, contents, known)
+    check_first(options, past)
+    added = approval.approve_all(chosen, version, past)
     Revision { contents: history.with_release(contents, version, known, added), to_print: added }
   }) catch Refused(refused) {
     return refuse(refused)
@@ -202,12 +200,12 @@ fn freeze(file: cli.FileOrDash, options: FreezeOptions) -> Outcome {
   known = read_targets(options.targets)
   chosen = choose(known, options.only)
   rewrite_history(file, contents => {
-    releases = parse_history(file, contents, known)
-    check_not_empty(releases)
+    past = parse_history(file, contents, known)
+    check_not_empty(past)
     if options.unshipped {
-      freezing.mark_unshipped(contents, releases, chosen)
+      freezing.mark_unshipped(contents, past, chosen)
     } else {
-      freezing.freeze(contents, releases, chosen)
+      freezing.freeze(contents, past, chosen)
     }
   }) catch Refused(refused) {
     return refuse(refused)
@@ -216,8 +214,8 @@ fn freeze(file: cli.FileOrDash, options: FreezeOptions) -> Outcome {
   :done
 }
 
-fn check_not_empty(releases: [Release]) {
-  if releases.is_empty() { fail BadInput { message: "the history has no releases" } }
+fn check_not_empty(past: [HistoryLine]) {
+  if past.is_empty() { fail BadInput { message: "the history has no releases" } }
 }
 
 fn audit(file: cli.FileOrDash, options: TargetOptions) -> Outcome {
@@ -233,17 +231,17 @@ fn audit(file: cli.FileOrDash, options: TargetOptions) -> Outcome {
 
   known = read_targets(options.targets)
   chosen = choose(known, options.only)
-  releases = read_history(file, known)
-  check_not_empty(releases)
+  past = read_history(file, known)
+  check_not_empty(past)
 
   var outcome = Outcome.done
   print_in_batches(write => {
     for at, target in chosen {
       if at > 0 { write("\n") }
-      findings = audits.audit(target, releases)
+      findings = audits.audit(target, past)
       if not findings.is_clean() { outcome = :refused }
       reports.write_audit(target, findings, write)
-      write(reports.room_table(room.measure(target, releases)))
+      write(reports.room_table(room.measure(target, past)))
     }
   })
 

@@ -1,31 +1,31 @@
 // Measures how much of each field a history has used up.
 import ./fields { Field, Source }
-import ./history { Release }
+import ./history { HistoryLine }
 import ./targets { Target }
 import ./versions { Natural, Version }
 
 // `left` is negative if the field has been outgrown. `set_by` is a release with the highest value.
 pub data Room { field: Field, highest: Int, left: Int, set_by: Version? = none }
 
-pub fn measure(target: Target, releases: [Release]) -> List<Room> {
-  counted = releases.filter(release => release.has_shipped(target))
+pub fn measure(target: Target, past: [HistoryLine]) -> List<Room> {
+  counted = past.filter(line => line.has_shipped(target))
   target.layout.flat_map(group => group).filter_map(field => room_in(field, target, counted))
 }
 
-fn room_in(field: Field, target: Target, releases: [Release]) -> Room? {
+fn room_in(field: Field, target: Target, past: [HistoryLine]) -> Room? {
   match field.source {
-    :major | :minor | :patch | :number => room_above_highest(field, releases)
+    :major | :minor | :patch | :number => room_above_highest(field, past)
     :stage => room_for_stages(field, target)
     :fixed(_) => none
   }
 }
 
-fn room_above_highest(field: Field, releases: [Release]) -> Room {
+fn room_above_highest(field: Field, past: [HistoryLine]) -> Room {
   var highest = 0, set_by: Version? = none
-  for release in releases {
-    if count_in(release.version, field.source) is some(value) and value > highest {
+  for line in past {
+    if count_in(line.version, field.source) is some(value) and value > highest {
       highest = value
-      set_by = release.version
+      set_by = line.version
     }
   }
 

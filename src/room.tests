@@ -2,7 +2,7 @@ import ./samples { Template, one_digit_each }
 
 fn left(past: Str, template: Str = one_digit_each) -> List<Int> {
   target = samples.target(template)
-  measure(target, samples.releases(past, target)).map(room => room.left)
+  measure(target, samples.parse_history(past, target)).map(room => room.left)
 }
 
 test "a field's room is what's above the highest value that any release has" {

@@ -1,5 +1,5 @@
 // Targets, versions and line ends that several modules' tests share.
-import ./history { Release }
+import ./history { HistoryLine }
 import ./targets { Roster, Target }
 import ./templates
 import ./versions { Version }
@@ -7,7 +7,7 @@ import ./versions { Version }
 pub fn target(template: Str) -> Target { templates.parse("t {template}").active[0] }
 
 // Reads a history that mentions no other target.
-pub fn releases(past: Str, only: Target) -> List<Release> {
+pub fn parse_history(past: Str, only: Target) -> List<HistoryLine> {
   history.parse(past, Roster { active: [only] })
 }
 

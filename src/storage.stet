@@ -1,7 +1,7 @@
 // Reads the targets and the history, and saves a changed history.
 import cli
 import io
-import ./history { Release }
+import ./history { HistoryLine }
 import ./lines { BadLine }
 import ./marks { Mark }
 import ./targets { Roster }
@@ -29,11 +29,11 @@ pub fn read_targets(file: cli.File) -> Roster {
   known
 }
 
-pub fn read_history(file: cli.FileOrDash, known: Roster) -> List<Release> {
+pub fn read_history(file: cli.FileOrDash, known: Roster) -> List<HistoryLine> {
   parse_history(file, io.reader_or_stdin(file.path()).read_all(), known)
 }
 
-pub fn parse_history(file: cli.FileOrDash, contents: [u8], known: Roster) -> List<Release> {
+pub fn parse_history(file: cli.FileOrDash, contents: [u8], known: Roster) -> List<HistoryLine> {
   history.parse(contents, known) catch e { fail in_file(file.text(), e) }
 }
 

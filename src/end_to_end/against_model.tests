@@ -76,10 +76,10 @@ test "record answers as approve does, and its line reads back as just those stam
     }
 
     known = templates.parse(world.targets_file())
-    releases = history.parse(saved, known)
-    expect saved.starts_with(world.history_file()) and releases.size == world.lines.size + 1
+    parsed = history.parse(saved, known)
+    expect saved.starts_with(world.history_file()) and parsed.size == world.lines.size + 1
 
-    added = releases[world.lines.size]
+    added = parsed[world.lines.size]
     expect added.version == new.version()
     for at, target in known.active {
       if (only else at) == at and world.approved_stamp(at, new) is some(numbers) {

@@ -15,14 +15,14 @@ proof fn no_conflicts_means_in_order(conflicts: [Conflict], shipments: [Shipment
   claim (conflicts.size == 0) == are_in_order(shipments)
 }
 
-proof fn faults_are_in_the_lists(releases: [Release], target: Target, shipments: [Shipment]) {
-  require has_first_of_each(shipments, shipments_in(releases, target))
+proof fn faults_are_in_the_lists(past: [HistoryLine], target: Target, shipments: [Shipment]) {
+  require has_first_of_each(shipments, shipments_in(past, target))
 
-  claim is_faultless(releases, target)
-    == (refused_in(releases, target).size == 0 and are_in_order(shipments))
+  claim is_faultless(past, target)
+    == (refused_in(past, target).size == 0 and are_in_order(shipments))
 
-  prove (refused_in(releases, target).size == 0)
-    == every release in releases { reason_to_refuse(release.standing(target), target) is none }
+  prove (refused_in(past, target).size == 0)
+    == every line in past { reason_to_refuse(line.standing(target), target) is none }
 }
 
 proof fn shipments_can_be_sorted(shipments: [Shipment]) {
