@@ -1,13 +1,13 @@
 // Decides whether a new version's stamp may ship.
 import ./history { HistoryLine, Standing }
 import ./marks { Mark }
-import ./stamps { Refusal, Stamp }
+import ./stamps { StampRefusal, Stamp }
 import ./targets { Target }
 import ./versions { Version }
 
 pub type Objection =
-  | untranslatable(Refusal)
-  | unknown_stamp(release: Version, Refusal)
+  | untranslatable(StampRefusal)
+  | unknown_stamp(release: Version, StampRefusal)
   | already_shipped(release: Version, shipped: Stamp)
   | not_above(stamp: Stamp, release: Version, shipped: Stamp)
   | not_below(stamp: Stamp, release: Version, shipped: Stamp)

@@ -3,12 +3,12 @@ part proofs/audits
 
 import ./blocking { Blockage }
 import ./history { HistoryLine, Shipment, Standing }
-import ./stamps { Refusal, Stamp }
+import ./stamps { StampRefusal, Stamp }
 import ./targets { Target }
 import ./versions { Version }
 
-pub data Refused { version: Version, reason: Reason }
-pub type Reason = unstamped(Refusal) | above_max(stamp: Stamp, max: Int)
+pub data RefusedRelease { version: Version, reason: Reason }
+pub type Reason = unstamped(StampRefusal) | above_max(stamp: Stamp, max: Int)
 
 pub Reason is Shown {
   fn text(self) -> Text {
@@ -26,7 +26,7 @@ pub data Audit {
   release_count: Size,
   shipments: List<Shipment>,
   conflicts: List<Conflict>,
-  refused: List<Refused>,
+  refused: List<RefusedRelease>,
   blockage: Blockage?,
 }
 
@@ -76,9 +76,11 @@ spec fn shipments_in(past: [HistoryLine], target: Target) -> List<Shipment> {
   })
 }
 
-spec fn refused_in(past: [HistoryLine], target: Target) -> List<Refused> {
-  past.filter_map(line => reason_to_refuse(line.standing(target), target)
-    .map(reason => Refused { version: line.version, reason }))
+spec fn refused_in(past: [HistoryLine], target: Target) -> List<RefusedRelease> {
+  past.filter_map(
+    line => reason_to_refuse(line.standing(target), target)
+      .map(reason => RefusedRelease { version: line.version, reason })
+  )
 }
 
 // Lines with the same key are reported once.
@@ -86,7 +88,7 @@ fn shipment_key(shipment: Shipment) -> (Version, Stamp) {
   (shipment.version.without_build(), shipment.stamp)
 }
 
-fn refusal_key(refused: Refused) -> (Version, Stamp?) {
+fn refusal_key(refused: RefusedRelease) -> (Version, Stamp?) {
   stamp: Stamp? = if refused.reason is :above_max(recorded, _) { recorded } else { none }
   (refused.version.without_build(), stamp)
 }
@@ -126,7 +128,7 @@ spec fn has_first_of_each(kept: [Shipment], all: [Shipment]) -> Bool {
     }
 }
 
-spec fn without_repeats(all: [Refused]) -> List<Refused> {
+spec fn without_repeats(all: [RefusedRelease]) -> List<RefusedRelease> {
   claim (result.size == 0) == (all.size == 0)
 
   last = all.last() else return []
@@ -186,7 +188,7 @@ pub fn audit(target: Target, past: [HistoryLine]) -> Audit {
   claim misses_none(result.conflicts, result.shipments, result.shipments.size)
   claim has_no_repeats(result.conflicts)
 
-  var shipments = List<Shipment>(), refused = List<Refused>()
+  var shipments = List<Shipment>(), refused = List<RefusedRelease>()
   for at, line in past {
     invariant shipments == shipments_in(past[..at], target)
     invariant refused == refused_in(past[..at], target)
@@ -197,7 +199,7 @@ pub fn audit(target: Target, past: [HistoryLine]) -> Audit {
     }
 
     if reason_to_refuse(standing, target) is some(reason) {
-      refused.push(Refused { version: line.version, reason })
+      refused.push(RefusedRelease { version: line.version, reason })
     }
   }
 
@@ -240,10 +242,10 @@ fn first_shipments(take all: List<Shipment>) -> List<Shipment> {
   all
 }
 
-fn first_refusals(all: [Refused]) -> List<Refused> {
+fn first_refusals(all: [RefusedRelease]) -> List<RefusedRelease> {
   claim result == without_repeats(all)
 
-  var firsts = List<Refused>(), seen = Set<(Version, Stamp?)>()
+  var firsts = List<RefusedRelease>(), seen = Set<(Version, Stamp?)>()
   for at, refused in all {
     invariant every key: (Version, Stamp?) {
       seen.has(key) == any other in all[..at] { refusal_key(other) == key }
@@ -256,7 +258,7 @@ fn first_refusals(all: [Refused]) -> List<Refused> {
 }
 
 // A release may be in both lists. Its shipments are side by side.
-fn count_releases(shipments: [Shipment], refused: [Refused]) -> Size {
+fn count_releases(shipments: [Shipment], refused: [RefusedRelease]) -> Size {
   counted = Set.of(refused.map(release => release.version.without_build()))
   by_release = shipments.chunks_by(shipment => shipment.version.without_build())
   counted.size + by_release.count(builds => not counted.has(builds[0].version.without_build()))

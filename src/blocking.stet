@@ -6,11 +6,14 @@ import ./stamps { Stamp }
 import ./targets { Target }
 import ./versions { Version }
 
-pub type Blockage = nothing_fits(after: Version) | not_above(next: Shipment, recorded: Shipment)
+// A version that could ship next, with the stamp that the template would give it.
+pub data Candidate { version: Version, stamp: Stamp }
+
+pub type Blockage = nothing_fits(after: Version) | not_above(next: Candidate, recorded: Shipment)
 
 pub spec fn is_blocked(past: [HistoryLine], target: Target) -> Bool {
   latest = latest_version(past, target) else return false
-  next = next_shipment(latest, target) else return true
+  next = next_candidate(latest, target) else return true
   any line in past {
     custom_stamp(line, target) is some(stamp) and next.stamp <= stamp
   }
@@ -20,7 +23,7 @@ pub fn find(target: Target, past: [HistoryLine]) -> Blockage? {
   claim (result is not none) == is_blocked(past, target)
   claim if result is some(:not_above(next, recorded)) {
     latest_version(past, target) is some(latest)
-      and next == next_shipment(latest, target)
+      and next == next_candidate(latest, target)
       and recorded == highest_custom(past, target)
   }
 
@@ -40,13 +43,13 @@ pub fn find(target: Target, past: [HistoryLine]) -> Blockage? {
   }
 
   latest = try latest_version(past, target)
-  next = next_shipment(latest, target) else return :nothing_fits(latest.without_build())
+  next = next_candidate(latest, target) else return :nothing_fits(latest.without_build())
   recorded = try highest_custom(past, target)
   if recorded.stamp < next.stamp { none } else { :not_above(next, recorded) }
 }
 
 // Only the first version that has a stamp counts, even if a later one would be blocked.
-fn next_shipment(latest: Version, target: Target) -> Shipment? {
+fn next_candidate(latest: Version, target: Target) -> Candidate? {
   claim result
     == (bumped(latest, if latest.prerelease.size == 0 { :patch } else { :final }, target)
       else bumped(latest, :minor, target)
@@ -80,7 +83,7 @@ fn latest_version(past: [HistoryLine], target: Target) -> Version? {
 }
 
 // Returns none if the number can't grow, or the template refuses the version.
-fn bumped(latest: Version, step: bumps.Step, target: Target) -> Shipment? {
+fn bumped(latest: Version, step: bumps.Step, target: Target) -> Candidate? {
   claim if bumps.bump(latest, step, none) returns next
       and stamps.translate(target, next) returns new {
     result is some(found) and found.version == next and found.stamp == new
@@ -90,7 +93,7 @@ fn bumped(latest: Version, step: bumps.Step, target: Target) -> Shipment? {
 
   version = bumps.bump(latest, step, none) catch _ { return none }
   stamp = stamps.translate(target, version) catch _ { return none }
-  Shipment { version, stamp }
+  Candidate { version, stamp }
 }
 
 fn highest_custom(past: [HistoryLine], target: Target) -> Shipment? {
@@ -134,7 +137,9 @@ fn custom_stamp(line: HistoryLine, target: Target) -> Stamp? {
   if stamp == usual { none } else { stamp }
 }
 
-pub proof fn only_standings_decide(a: [HistoryLine], b: [HistoryLine], target: Target) {
+// custom_stamp looks at what a line records, but recording the stamp that it was taken to have
+// anyway neither blocks nor unblocks the next version. The proofs about freezing rely on this.
+pub proof fn same_standings_block_alike(a: [HistoryLine], b: [HistoryLine], target: Target) {
   require history.have_same_standings(a, b, target)
 
   claim is_blocked(a, target) == is_blocked(b, target)

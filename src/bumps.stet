@@ -6,12 +6,12 @@ import ./versions { Identifier, Natural, StageName, Version }
 
 pub type Step = major | minor | patch | pre | final
 
-pub table Refusal  | message: Str {
-  already_final    | "it's already final, so bump its major, minor or patch"
-  earlier_stage    | "that stage sorts before the one that it's in"
-  final_with_stage | "a final release has no stage"
-  huge_number      | "the number can't go any higher"
-  all_nines        | "one more digit would make it sort earlier, as rc10 does before rc9"
+pub table BumpRefusal | message: Str {
+  already_final       | "it's already final, so bump its major, minor or patch"
+  earlier_stage       | "that stage sorts before the one that it's in"
+  final_with_stage    | "a final release has no stage"
+  huge_number         | "the number can't go any higher"
+  all_nines           | "one more digit would make it sort earlier, as rc10 does before rc9"
 }
 
 // True if there's a later version that this step asks for.
@@ -100,9 +100,9 @@ pub fn bump(version: Version, step: Step, stage: StageName?) -> Version {
     :major => Version { major: successor(major), minor: 0, patch: 0, prerelease }
     :minor => Version { major, minor: successor(minor), patch: 0, prerelease }
     :patch => Version { major, minor, patch: successor(patch), prerelease }
-    :pre | :final if version.is_final() => fail Refusal.already_final
+    :pre | :final if version.is_final() => fail BumpRefusal.already_final
     :pre => Version { major, minor, patch, prerelease: next_prerelease(version.prerelease, stage) }
-    :final if stage is not none => fail Refusal.final_with_stage
+    :final if stage is not none => fail BumpRefusal.final_with_stage
     :final => version.final_release()
   }
 }
@@ -117,7 +117,7 @@ fn next_prerelease(current: List<Identifier>, stage: StageName?) -> List<Identif
   }
 
   if stage is some(name) and name != current[0].word {
-    if name < current[0].word { fail Refusal.earlier_stage }
+    if name < current[0].word { fail BumpRefusal.earlier_stage }
     return start_of(name)
   }
 
@@ -140,7 +140,7 @@ fn next_joined(word: Str, parts: Joined, stage: StageName?) -> List<Identifier> 
   claim succeeds == can_advance_joined(word, stage)
 
   if stage is some(name) and name != word and name != parts.letters {
-    if name < word { fail Refusal.earlier_stage }
+    if name < word { fail BumpRefusal.earlier_stage }
     if name.bytes.all(c => c.is_letter()) { return [Identifier { word: "{name}1" }] }
     return start_of(name)
   }
@@ -159,8 +159,8 @@ fn next_digits(digits: Str) -> Text {
     value_of_digits(result, 10) == value_of_digits(digits, 10) + 1
   }
 
-  number = digits.parse_digits(10) else fail Refusal.huge_number
-  if digits.bytes.all(digit => digit == '9') { fail Refusal.all_nines }
+  number = digits.parse_digits(10) else fail BumpRefusal.huge_number
+  if digits.bytes.all(digit => digit == '9') { fail BumpRefusal.all_nines }
   next = successor(number)
   proof next_fits_the_width(digits)
   proof number_reads_back(next, digits.size)
@@ -172,4 +172,4 @@ fn start_of(stage: StageName) -> List<Identifier> {
   [Identifier { word: stage }, Identifier { number: 1 }]
 }
 
-fn successor(number: Natural) -> Natural { number.checked_add(1) else fail Refusal.huge_number }
+fn successor(number: Natural) -> Natural { number.checked_add(1) else fail BumpRefusal.huge_number }

@@ -22,12 +22,12 @@ test "a prerelease moves to its next number, a later stage or its final release"
 }
 
 test "a bump that can't go forward is refused" {
-  expect bumped("4.2.0", each(Step.pre, Step.final)) fails Refusal.already_final
-  expect bumped("4.2.0", :pre, "rc") fails Refusal.already_final
-  expect bumped("4.2.0-rc.1", :pre, "beta") fails Refusal.earlier_stage
-  expect bumped("4.2.0-rc.1", :final, "rc") fails Refusal.final_with_stage
-  expect bumped("4.2.9223372036854775807", :patch) fails Refusal.huge_number
-  expect bumped("4.2.0-rc.9223372036854775807", :pre) fails Refusal.huge_number
+  expect bumped("4.2.0", each(Step.pre, Step.final)) fails BumpRefusal.already_final
+  expect bumped("4.2.0", :pre, "rc") fails BumpRefusal.already_final
+  expect bumped("4.2.0-rc.1", :pre, "beta") fails BumpRefusal.earlier_stage
+  expect bumped("4.2.0-rc.1", :final, "rc") fails BumpRefusal.final_with_stage
+  expect bumped("4.2.9223372036854775807", :patch) fails BumpRefusal.huge_number
+  expect bumped("4.2.0-rc.9223372036854775807", :pre) fails BumpRefusal.huge_number
 }
 
 test "a new stage that's joined is used as it stands" {
@@ -46,7 +46,7 @@ test "a joined stage never takes a prerelease back" {
     "4.2.0-rc3",
     :pre,
     each("beta4", "rc2", "rc03", "rc10", "RC4"),
-  ) fails Refusal.earlier_stage
+  ) fails BumpRefusal.earlier_stage
 }
 
 test "a joined prerelease counts up in its own width, whether or not its stage is named" {
@@ -68,14 +68,14 @@ test "a joined prerelease counts up in its own width, whether or not its stage i
 test "a joined number isn't bumped to one that sorts before it" {
   (current, next) = each(("rc9", "rc10"), ("beta99", "beta100"))
   expect versions.parse("4.2.0-{next}").is_before(versions.parse("4.2.0-{current}"))
-  expect bumped("4.2.0-{current}", :pre) fails Refusal.all_nines
-  expect bumped("4.2.0-rc9", :pre, each("rc", "rc9")) fails Refusal.all_nines
+  expect bumped("4.2.0-{current}", :pre) fails BumpRefusal.all_nines
+  expect bumped("4.2.0-rc9", :pre, each("rc", "rc9")) fails BumpRefusal.all_nines
   expect bumped("4.2.0-rc9", :pre, "rc90") == "4.2.0-rc90"
 }
 
 test "a joined number isn't bumped to 2^63 or more" {
   number = each("9223372036854775807", "09223372036854775807", "9223372036854775808")
-  expect bumped("4.2.0-rc{number}", :pre) fails Refusal.huge_number
+  expect bumped("4.2.0-rc{number}", :pre) fails BumpRefusal.huge_number
 }
 
 test "from a joined prerelease, pre joins a new stage that's all letters to a 1" {
@@ -83,12 +83,12 @@ test "from a joined prerelease, pre joins a new stage that's all letters to a 1"
   expect bumped("4.2.0-{current}", :pre, "rc") == "4.2.0-rc1"
   expect bumped("4.2.0-{current}", :pre, "rc-x") == "4.2.0-rc-x.1"
   expect bumped("4.2.0-{current}", :minor, "rc") == "4.3.0-rc.1"
-  expect bumped("4.2.0-rc3", :pre, each("beta", "r", "RC")) fails Refusal.earlier_stage
+  expect bumped("4.2.0-rc3", :pre, each("beta", "r", "RC")) fails BumpRefusal.earlier_stage
 }
 
 test "a prerelease that only looks joined keeps to dots" {
   word = each("rc-3", "rc3a", "3rc4", "beta.rc3", "rc3.fix2")
   expect bumped("4.2.0-{word}", :pre) == "4.2.0-{word}.1"
   expect bumped("4.2.0-beta3.1", :pre, "rc") == "4.2.0-rc.1"
-  expect bumped("4.2.0-rc3.1", :pre, "rc") fails Refusal.earlier_stage
+  expect bumped("4.2.0-rc3.1", :pre, "rc") fails BumpRefusal.earlier_stage
 }

@@ -124,7 +124,7 @@ pub proof fn marking_unshipped_changes_only_what_was_assumed(
 }
 
 // So it makes no difference whether a stamp is recorded, or comes from the template.
-pub proof fn only_standings_decide(
+pub proof fn same_standings_give_the_same_answers(
   past: [HistoryLine],
   frozen: [HistoryLine],
   target: Target,
@@ -136,5 +136,5 @@ pub proof fn only_standings_decide(
     == (approval.approve(target, version, past) succeeds)
   claim audits.audit(target, frozen).is_clean() == audits.audit(target, past).is_clean()
 
-  blocking.only_standings_decide(past, frozen, target)
+  blocking.same_standings_block_alike(past, frozen, target)
 }

@@ -3,14 +3,15 @@
 //     4.1.0  android=40100  windows=-
 import ./lines { BadEntry, Entry, bad_entry }
 import ./marks { Delivery, Mark }
-import ./stamps { Refusal, Stamp }
+import ./stamps { StampRefusal, Stamp }
 import ./targets { Roster, Target }
 import ./versions { Version }
 
 // What a line is taken to mean for one target. It's unknown if the line records nothing for the
 // target, and the template refuses its version.
-pub type Standing = known(Delivery) | unknown(Refusal)
+pub type Standing = known(Delivery) | unknown(StampRefusal)
 
+// A version that has shipped, with the stamp that it had.
 pub data Shipment { version: Version, stamp: Stamp }
 
 // A release may be on several lines, as when it's rebuilt, or recorded for one target at a time.
@@ -61,7 +62,7 @@ pub fn parse(file: [u8], known: Roster) -> List<HistoryLine> {
 }
 
 fn with_encoding_hint(problem: BadEntry, entry: Entry) -> BadEntry {
-  line_end = entry.follows else return problem
+  line_end = entry.doubtful_end_before else return problem
   name = "U+{Int(line_end).hex(4).upper_ascii()}"
   hint = "this line follows {name}, so if it's part of a comment, save the file as UTF-8"
   bad_entry("{problem.message} ({hint})")

@@ -7,21 +7,27 @@ pub data BadLine { line_number: Int, message: Text }
 
 pub fn bad_entry(message: Str) -> BadEntry { BadEntry { message } }
 
-// `end` is the position in the file just after the entry's last word. `follows` is the line end
-// just before the entry, if that's a doubtful one.
-pub data Entry { first: Str, rest: [Str], end: Size, follows: Char? }
+// `end` is the position in the file just after the entry's last word. `doubtful_end_before` is the
+// line end just before the entry, if its bytes could be part of a comment in another encoding.
+pub data Entry { first: Str, rest: [Str], end: Size, doubtful_end_before: Char? }
 
 // This works on bytes, since a comment may be in any encoding.
 pub fn each_entry(file: [u8], read: fn(Entry) fails BadEntry) {
   var line_number = 0, doubtful_end: Char? = none
   each_line(file, line => {
     line_number += 1
-    follows = replace(edit doubtful_end, line.doubtful_end())
+    doubtful_end_before = replace(edit doubtful_end, line.doubtful_end())
     bytes = line.text.cut('#').0.trim_end()
     text = bytes.utf8_lossy()
     words = text.words().list()
     if words.is_empty() { return }
-    entry = Entry { first: words[0], rest: words[1..], end: line.start + bytes.size, follows }
+    entry = Entry {
+      first: words[0],
+      rest: words[1..],
+      end: line.start + bytes.size,
+      doubtful_end_before,
+    }
+
     read(entry) catch e { fail BadLine { line_number, message: e.message } }
   })
 }

@@ -28,7 +28,7 @@ pub Mark is Shown {
 
 pub fn never_shipped(target: Target) -> Mark { Mark { name: target.name, delivery: :not_shipped } }
 
-// Each reason starts with the name of its target.
+// Why a command won't give or write any marks. Each reason starts with the name of its target.
 pub data Refused { reasons: List<Text> }
 
 // Gives no marks if any target objects, so that a script can't ship half of a release.

@@ -29,13 +29,13 @@ pub fn parse(target: Target, text: Str) -> Stamp {
   Stamp { numbers }
 }
 
-pub type Refusal =
+pub type StampRefusal =
   | too_large(field: Field, value: Int)
   | no_prereleases
   | odd_prerelease
   | unranked(stage: Text)
 
-pub Refusal is Shown {
+pub StampRefusal is Shown {
   fn text(self) -> Text {
     match self {
       :too_large(field, value) =>
@@ -82,7 +82,7 @@ pub fn translate(target: Target, version: Version) -> Stamp {
     invariant every i in 0..at { fields.all_fit(target.layout[i], values) }
 
     for field in group {
-      if not field.fits(values) { fail Refusal.too_large(field, values.get(field.source)) }
+      if not field.fits(values) { fail StampRefusal.too_large(field, values.get(field.source)) }
     }
   }
 
@@ -112,10 +112,10 @@ pub fn values_of(target: Target, version: Version) -> Values {
     return Values { major, minor, patch, stage: target.final_rank, number: 0 }
   }
 
-  if target.stage_ranks.is_empty() { fail Refusal.no_prereleases }
+  if target.stage_ranks.is_empty() { fail StampRefusal.no_prereleases }
 
-  (stage, number) = version.stage_and_number() else fail Refusal.odd_prerelease
-  rank = target.stage_ranks.get(stage) else fail Refusal.unranked(stage)
+  (stage, number) = version.stage_and_number() else fail StampRefusal.odd_prerelease
+  rank = target.stage_ranks.get(stage) else fail StampRefusal.unranked(stage)
   Values { major, minor, patch, stage: rank, number }
 }
 

@@ -17,17 +17,17 @@ test "fields are packed by their widths" {
 test "a value may reach its field's limit, and not pass it" {
   expect stamp(one_digit_each, "9.9.9-rc.9") == "99939"
   version = each("10.0.0", "0.10.0", "0.0.10", "0.0.0-rc.10")
-  expect stamp(one_digit_each, version) fails Refusal.too_large(_, 10)
+  expect stamp(one_digit_each, version) fails StampRefusal.too_large(_, 10)
 }
 
 test "a prerelease that the target can't express is refused" {
-  expect stamp(`{major:1d}.{minor:1d}.{patch:1d}`, "1.0.0-rc.1") fails Refusal.no_prereleases
+  expect stamp(`{major:1d}.{minor:1d}.{patch:1d}`, "1.0.0-rc.1") fails StampRefusal.no_prereleases
   for stage in ["beta.1", "RC.1", "rc1", "final"] {
-    expect stamp(one_digit_each, "1.0.0-{stage}") fails Refusal.unranked(_)
+    expect stamp(one_digit_each, "1.0.0-{stage}") fails StampRefusal.unranked(_)
   }
 
   for prerelease in ["1", "1.rc", "rc.x", "rc.1.2"] {
-    expect stamp(one_digit_each, "1.0.0-{prerelease}") fails Refusal.odd_prerelease
+    expect stamp(one_digit_each, "1.0.0-{prerelease}") fails StampRefusal.odd_prerelease
   }
 }
 
@@ -40,7 +40,7 @@ test "a prerelease's stamp is below its final release's" (template: Template, sm
 
 test "a stage field with no ranked stages takes only final releases" {
   expect stamp(`{major:1d}{stage:1d} final=9`, "4.0.0") == "49"
-  expect stamp(`{major:1d}{stage:1d} final=9`, "4.0.0-rc") fails Refusal.no_prereleases
+  expect stamp(`{major:1d}{stage:1d} final=9`, "4.0.0-rc") fails StampRefusal.no_prereleases
 }
 
 test "a stamp has to have its target's count of whole numbers" {
