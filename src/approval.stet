@@ -1,7 +1,7 @@
 // Decides whether a new version's stamp may ship.
 import ./history { HistoryLine, Standing }
 import ./marks { Mark }
-import ./stamps { StampRefusal, Stamp }
+import ./stamps { Stamp, StampRefusal }
 import ./targets { Target }
 import ./versions { Version }
 

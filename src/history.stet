@@ -3,7 +3,7 @@
 //     4.1.0  android=40100  windows=-
 import ./lines { BadEntry, Entry, bad_entry }
 import ./marks { Delivery, Mark }
-import ./stamps { StampRefusal, Stamp }
+import ./stamps { Stamp, StampRefusal }
 import ./targets { Roster, Target }
 import ./versions { Version }
 
