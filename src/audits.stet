@@ -5,7 +5,7 @@ import ./blocking { Blockage }
 import ./history { HistoryLine, Shipment, Standing }
 import ./stamps { Stamp, StampRefusal }
 import ./targets { Target }
-import ./versions { Version }
+import ./versions { Version, are_one_release }
 
 pub data RefusedRelease { version: Version, reason: Reason }
 pub type Reason = unstamped(StampRefusal) | above_max(stamp: Stamp, max: Int)

@@ -20,6 +20,7 @@ import ./storage {
   BadInput, Revision, parse_history, read_history, read_targets, rewrite_history, update_history,
 }
 import ./targets { Roster, Target }
+import ./tracing
 import ./versions
 
 // Any other way to print would choose its own exit code for lost output.
@@ -33,7 +34,7 @@ claim never uses io.update except [record, freeze]
 // An empty history is what a failed command in a pipe leaves. So it's never audited or searched for
 // a stamp, and it's used for an approval exactly when the command line has --first.
 claim before audits.audit(_, past) { not past.is_empty() }
-claim before decoding.shipped_with(_, _, past) { not past.is_empty() }
+claim before tracing.shipped_with(_, _, past) { not past.is_empty() }
 
 claim before approval.approve(_, _, past) {
   any cli.read<Command> returned command {
@@ -101,7 +102,7 @@ fn decode(name: Str, text: Str, options: DecodeOptions) -> Outcome {
   if options.history is some(file) {
     past = read_history(file, known)
     check_not_empty(past)
-    shipped = decoding.shipped_with(target, stamp, past)
+    shipped = tracing.shipped_with(target, stamp, past)
     print_decoded(shipped, if_none: "{name}: no release in the history shipped as {text}")
   } else {
     patterns = decoding.decode(target, stamp)

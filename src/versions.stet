@@ -56,6 +56,11 @@ pub fn Version.is_before(self, other: Version) -> Bool {
   core < other_core or (core == other_core and @prerelease < other.prerelease)
 }
 
+// For claims, this goes by the order alone. The code that they check compares `without_build`.
+pub spec fn are_one_release(a: Version, b: Version) -> Bool {
+  not a.is_before(b) and not b.is_before(a)
+}
+
 // No versions go round in a circle, and two tie only if nothing but their build metadata differs.
 pub proof fn order_is_total(a: Version, b: Version, c: Version) {
   claim not (a.is_before(b) and b.is_before(a))

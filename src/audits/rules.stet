@@ -39,7 +39,7 @@ spec fn refused_in(past: [HistoryLine], target: Target) -> List<RefusedRelease> 
 
 // True of two lines of one release that have the same stamp, or none.
 spec fn are_repeats(a: HistoryLine, b: HistoryLine, target: Target) -> Bool {
-  if a.version.is_before(b.version) or b.version.is_before(a.version) { return false }
+  if not are_one_release(a.version, b.version) { return false }
   match (a.standing(target), b.standing(target)) {
     (:known(:shipped(stamp)), :known(:shipped(other))) => stamp == other
     (:unknown(_), :unknown(_)) => true
