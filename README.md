@@ -1,9 +1,64 @@
 # Version Stamp Translator
 
-`stamp` translates semantic versions into the forms that installers and stores accept, and catches
-any translation that would put releases out of order.
+A release such as 4.2.0-rc.3 often has to ship under another name. One installer wants four small
+numbers, and a store wants a single integer that always grows. That name is the release's *stamp*, and
+the installer or store is a *target*. If a stamp repeats or goes backward, users may miss the update.
 
-Build it with `stet release -o out/stamp`, and put out/ on your PATH.
+`stamp` is a command that works out each target's stamp from a short template. It keeps a history of
+what has shipped, and refuses any new stamp that would be out of order with it.
+
+The rules for ordering, translating, approving and auditing are proved for every input. Reading the
+files, surviving a crash and the text that's printed are only tested.
+[The last section](#whats-proved-and-whats-only-tested) says just where that line falls.
+
+## Getting started
+You need Stet to build the program. Run these from the top of the checkout. They end in a new, empty
+folder, so the rest of this example changes nothing of yours.
+
+    $ stet release -o out/stamp
+    $ export PATH="$PWD/out:$PATH"
+    $ cd "$(mktemp -d)"
+
+First describe a target. This one packs a whole version into one integer, with two digits each for the
+minor and the patch. The next digit is 3 for a release candidate and 9 for a final release, and the
+last two are the candidate's number.
+
+    $ echo 'android {major:0..209}{minor:2d}{patch:2d}{stage:1d}{number:2d} rc=3 final=9' > targets.txt
+
+Start a history by recording your first release with `--first`. Record each later release before you
+ship it, and give your build the stamp that's printed.
+
+    $ stamp record 4.1.0 releases.txt -t targets.txt --first
+    android=40100900
+    $ stamp record 4.2.0-rc.3 releases.txt -t targets.txt
+    android=40200303
+    $ cat releases.txt
+    4.1.0 android=40100900
+    4.2.0-rc.3 android=40200303
+
+If a release can't ship, `record` says why, exits with 1 and leaves the history as it was.
+
+    $ stamp record 4.2.0-rc.3 releases.txt -t targets.txt
+    stamp: android: 4.2.0-rc.3 has already shipped, as 40200303
+
+An audit checks the whole history. It counts *collisions*, which are two releases with one stamp, and
+*reversed pairs*, in which the later release has the lower stamp. It also shows the room that each field
+has left.
+
+    $ stamp audit releases.txt -t targets.txt
+    android: 2 releases, 0 collisions, 0 reversed pairs, 0 refused
+      field   limit  highest     left  set by
+      major     209        4      205  4.1.0
+      minor      99        2       97  4.2.0-rc.3
+      patch      99        0       99
+      stage       9        9  8 ranks
+      number     99        3       96  4.2.0-rc.3
+
+Keep both files with your product's source. If it has had releases already,
+[start the history from its tags](#start-it-from-tags) instead. The rest of this page is for reference.
+
+## Commands
+Run these examples from the top of the checkout. The history in examples/ has faults for an audit to find.
 
     $ cd examples
     $ stamp translate 4.2.0-rc.3 -t targets.txt
@@ -40,6 +95,9 @@ Build it with `stet release -o out/stamp`, and put out/ on your PATH.
 `translate`, `approve` and `record` print no stamps if any target refuses. With `--only NAME` they
 use one target, and print its bare stamp. The exit code is 0 for success, 1 for a refusal or an audit
 that found a fault, and 2 for input that can't be used or output that can't be written or saved.
+
+A version follows Semantic Versioning 2.0.0, and its numbers have to be below 2^63. It may start with a
+`v`, which isn't printed.
 
 ## Targets
 Each line of the `-t` file has a name, a template, and any ranks and settings, or else just a name and
@@ -84,6 +142,10 @@ back, so it refuses to add one to a joined number that's all nines. If you may n
 start with `--stage rc01`. From `rc9` you can still go to the final release, or to a word that sorts
 later, as with `--stage rc90`.
 
+**Padding isn't carried into a new stage.** From `beta07`, `bump pre --stage rc` gives `rc1`, which can
+only be bumped as far as `rc9`. So if you pad your numbers, pass `--stage rc01` or the like at each new
+stage.
+
 To every other command, each joined word is a stage of its own. So rank each one in your targets:
 
     $ cat joined.txt
@@ -98,6 +160,10 @@ Each line has one version, in any order. `-` in place of the file reads standard
 pipe in `git tag`. A release is taken to have the stamp that today's template gives it, unless its
 line records another, as in `3.9.0 android=390`. `windows=-` says that it never shipped there.
 
+**In a shallow clone, `git tag` may list only some releases.** `stamp` can't tell that any are missing,
+so it can then approve a stamp that has been used. CI jobs often have such clones. Fetch every tag
+first, or keep the history in a file.
+
 A history with no entries is what a failed `git tag |` leaves, so a command that reads one exits
 with 2. For a real first release, pass `--first` to `approve` or `record`. That exits with 2 on any
 other history, so it can't be left in a script. A line such as `1.0.0 android=-` is an entry.
@@ -109,6 +175,8 @@ If the file ends in one of them, `record` first adds an LF.
 
 ## Keeping a history
 ### Start it from tags
+Do this in a clone that has every tag.
+
     $ git tag | stamp freeze - -t targets.txt > releases.txt
     $ cat releases.txt
     v4.0.0 windows=4.0.0.9000 android=40000900
@@ -119,7 +187,12 @@ If a template refuses a tag, `freeze` names it, prints no history and exits with
 in a file, fill in that one's stamp by hand, and freeze the file. Collisions and reversed pairs don't
 stop it. If you have no tags yet, `record --first` creates the file.
 
+**`freeze FILE` rewrites the file and prints nothing,** so don't redirect it into a new history, which
+would be empty. Only `freeze -` prints the history.
+
 ### Record a release
+`record` approves a version, and adds a line with its stamps.
+
     $ stamp record v4.2.0-rc.3 releases.txt -t targets.txt
     windows=4.2.0.3003
     android=40200303
@@ -224,11 +297,18 @@ An audit lists every bad pair, so its report, time and memory grow with the pair
 the square of the history: 6,000 releases with one stamp make 18 million lines and take 280 MB of
 memory, and ten times the releases would take a hundred times that.
 
-## What's proved, and what's tested
-These are proved for every input, of the functions behind the commands. They cover the calls that
-return, and translating is also proved never to crash or overflow.
+## What's proved, and what's only tested
+A proved rule holds for every input of the functions behind the commands. A tested one has been tried on
+examples, or on generated inputs. The proofs have these limits:
+- They start from targets and histories that have been read, and stop before a report is written.
+- They take the history as true. They can't tell if it was cut short, or if a stamp that it doesn't
+  record came from an older template.
+- They cover the calls that return. Only translating is also proved never to crash or overflow.
+- Semantic Versioning is as src/grammar.stet and src/precedence.stet state it. The tests try the
+  standard's own examples of order.
 
-**Versions**
+### Versions and bumps
+These are proved:
 - A version is accepted exactly when it's in the grammar of Semantic Versioning 2.0.0, apart from a
   leading `v` and the limit of 2^63. It's read and printed as it was written, without the `v`.
 - Versions sort as that standard says. So a prerelease sorts before its final release, and two
@@ -239,72 +319,83 @@ return, and translating is also proved never to crash or overflow.
   with a stage, a number that would be 2^63 or more, or adding one to a joined number that's all nines.
 - `bump pre` never changes the major, minor or patch.
 
-**Stamps**
+### Translating and decoding
+These are proved:
 - A version gets a stamp exactly when its values fit their fields, and it's final or is a ranked
   stage with at most one number. No value is cut short or carried into another.
-- No number in a translated stamp is above the target's `max=`. An audit never passes a recorded
-  stamp with such a number.
-- If a prerelease gets a stamp, its final release gets a higher one.
-- Build metadata never changes a stamp.
+- No number in a translated stamp is above the target's `max=`.
+- If a prerelease gets a stamp, its final release gets a higher one. Build metadata never changes one.
 - Decoding finds every version that the template gives the stamp, and no other, whatever number
   stands for an `x`.
+- Decoding with a history finds every release that shipped with the stamp, each once, and no other. An
+  empty history is never searched.
 
-**Histories**
+It's only tested that `translate` prints no stamps if a target refuses. The same goes for how stamps are
+read and spelled, and for the spelling and order of decoded versions, including which rebuild stands for
+its release.
+
+### Approving and recording
+These are proved:
 - A stamp is approved exactly when every release that shipped to the target is an earlier version
   with a lower stamp, or a later one with a higher stamp. Each line counts by itself, so one with no
   known stamp blocks approval even if another line records that release's stamp.
 - `approve` passes only if each chosen target skips the given version or approves it against the
   whole history, and not all of them skip it. Otherwise it prints no stamp.
+- `prereleases=skip` never skips a final release or hides a recorded stamp.
+- Nothing is approved against an empty history unless `--first` was given, or against any other if it was.
 - `record` saves only if that same approval passes against all that the file then holds. What it saves
-  starts with those bytes, and it prints only after the save has succeeded.
-- Without `--unshipped`, the stamps and `-` marks that `freeze` picks for a release are those that it
-  was taken to have. With the same targets, recording them changes neither what's approved nor whether
-  an audit passes, and leaves none to add.
+  starts with those bytes, and it prints stamps only after the save has succeeded.
+
+It's only tested that the printed stamps are the approved ones, and that the line which `record` adds
+reads back as just those. The same goes for how that line ends, and that it never joins a comment in
+another encoding.
+
+### Freezing
+These are proved:
+- Without `--unshipped`, the stamps and `-` marks that `freeze` picks for a line are those that it was
+  taken to have. With the same targets, recording them changes neither what's approved nor whether an
+  audit passes, and leaves none to add.
 - With the marks that `--unshipped` picks, each line that didn't mention the target is taken never to
   have shipped there. They affect no recorded stamp, and no other target.
-- Decoding with a history finds every release that shipped with the stamp, each once, and no other.
-- `prereleases=skip` never skips a final release or hides a recorded stamp.
-- No command but `record` and `freeze` writes a file.
-- An empty history is never audited or searched for a stamp. Nothing is approved against one unless
-  `--first` was given, or against any other if it was.
+
+It's only tested that `freeze` writes what it picked in the right place, that this reads back, that every
+other byte stays, and that an audit's whole report stays the same.
+
+### Auditing
+These are proved:
 - An audit finds every pair of stamps that tie or are reversed against their releases' order, and no
-  other pair. It refuses just the shipped releases that have no stamp, or one above the max, in the
-  history's order. Each fault is found once, however many lines a release has with that stamp, or
-  with none, and under the first one's spelling.
-- An audit never passes a target that has had a release unless some later version fits its template.
-  If it says that no version after the latest release fits, then none does.
-- An audit finds a recorded stamp in the next version's way exactly when one is, by the rule under
-  Audits, and names the highest. `approve` would refuse that version. But `approve` may also refuse the
-  next version after an audit has passed, as when the template leaves out the patch.
-- An audit passes exactly when it has none of those faults, and `audit` passes only if each chosen
-  target's audit of the whole history did.
+  other pair.
+- It refuses just the shipped releases that have no stamp, or one above the max, in the history's order.
+- It finds each of those faults once, under the first line's spelling, however many lines a release has
+  with that stamp, or with none.
+- It never passes a target that has had a release unless some later version fits its template, and so
+  has a stamp. If it says that no version after the latest release fits, then none does.
+- It finds a recorded stamp in the next version's way exactly when one is, by the rule under Audits, and
+  names the highest. `approve` would refuse that version.
+- It passes exactly when it has none of these faults. `audit` passes only if each chosen target's audit
+  of the whole history did, and an empty history is never audited.
 
-The proofs start from targets and histories that have been read, and stop before a report is
-written. They take the history as true, so they can't tell if it was cut short, or if a stamp that it
-doesn't record came from an older template. Semantic Versioning is as src/grammar.stet and
-src/precedence.stet state it, and the tests try the standard's own examples of order.
+`approve` may still refuse the next version after an audit has passed, as when the template leaves out
+the patch.
 
-The rest is only tested:
-- Reading the targets and the history, including each width, rank and setting, and that a sound
+The rest of a report is only tested. That includes telling collisions from reversed pairs, the reason
+that's given for a refusal, counting releases and measuring room. It also includes which release a
+`blocked:` line names on a tie, and that a repeated line leaves the whole report as it was.
+
+### Files and the command line
+It's proved that no command but `record` and `freeze` writes a file. These are only tested:
+- The targets and the history are read correctly, including each width, rank and setting, and a sound
   template is accepted.
-- Reading the command line, and passing its `-t` and `--only` on to the choice of targets.
-- That `explain`, `bump`, `translate`, `decode` and `freeze` hand their input to the proved functions,
-  and that `translate` prints no stamps if a target refuses.
-- That the line which `record` adds reads back as just the approved stamps, how it ends, and that it
-  never joins a comment in another encoding.
-- That `freeze` writes what it picked in the right place, that it reads back, that every other byte
-  stays, and that an audit's whole report stays the same.
-- That adding or retiring a target changes no answer for another, and that nothing is printed or
-  written for a retired one.
-- Taking turns, and what a crash or a failing disk leaves. These are simulated at each file
-  operation, and test/turns.sh races real processes.
-- Reading a stamp, and spelling stamps and decoded versions. With a history, the order of those
-  versions, and which rebuild stands for its release.
-- Telling collisions from reversed pairs, the reason that's given for a refusal, and measuring room.
-- Counting releases, and that a repeated line leaves the whole report as it was.
-- Which release a `blocked:` line names, if several have the highest stamp.
-- The text that's printed, including that it has the approved stamps, and the exit codes.
+- The command line is read correctly, and its `-t` and `--only` choose the targets. `explain`, `bump`,
+  `translate`, `decode` and `freeze` hand their input to the proved functions.
+- Adding or retiring a target changes no answer for another, and nothing is printed or written for a
+  retired one.
+- Runs take turns, and a crash or a failing disk leaves the old history or the new. These are simulated
+  at each file operation, and test/turns.sh races real processes.
+- Each command prints the right text, and exits with the right code.
 
-`translate`, `approve`, `record`, `freeze`, `audit` and `decode --history` are also compared with a
-plain model, src/model.tests, on generated templates and histories. test/large.sh and test/growth.sh
-run histories of up to a million lines.
+### Running the checks
+`stet prove --thorough` checks the proofs, and `stet test --thorough --scripts` runs the tests. Those in
+src/end_to_end/ run the commands. They also compare `translate`, `approve`, `record`, `freeze`, `audit`
+and `decode --history` with a plain model, src/model.tests, on generated templates and histories.
+test/large.sh and test/growth.sh run histories of up to a million lines.
